@@ -1,0 +1,35 @@
+// A desktop is a screen with windows on it, and a place for the badge to start from.
+import ./badge { Badge }
+import ./geometry { Corner, Rect }
+
+// What a window shows. All of them are walls, but a pop-up closes when the badge bumps into it.
+pub table App | title: Str {
+  notes       | "Notes"
+  files       | "Files"
+  paint       | "Paint"
+  terminal    | "Terminal"
+  charts      | "Charts"
+  music       | "Music"
+  pop_up      | "Pop-up"
+}
+
+pub const max_windows = 16
+pub const min_window_side = 8
+
+pub type Frame = Rect
+  where it.is_on_screen()
+    and it.left <= it.right - min_window_side
+    and it.top <= it.bottom - min_window_side
+
+pub data AppWindow { app: App, frame: Frame }
+pub type Windows = List<AppWindow> where it.size <= max_windows
+pub data Desktop { name: Text, start: Badge, windows: Windows }
+
+pub fn window(app: App, left: Int, top: Int, width: Int, height: Int) -> AppWindow {
+  AppWindow { app, frame: Rect { left, top, right: left + width, bottom: top + height } }
+}
+
+// Whether a rectangle is inside the screen and outside every window.
+pub fn is_clear(rect: Rect, windows: [AppWindow]) -> Bool {
+  rect.is_on_screen() and windows.all(window => not window.frame.overlaps(rect))
+}
