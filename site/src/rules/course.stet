@@ -1,0 +1,33 @@
+// A course is a desktop together with a run that solves it. Only this file can make one, so a
+// desktop that hasn't been solved can't be listed, saved or shared as a course.
+import ./badge { Push }
+import ./desktop { Desktop }
+import ./flight { touches_two_walls }
+import ./game { Game, replay }
+
+// Par allows this many more bounces than the recorded run took.
+const par_allowance = 2
+
+pub type Course { pub readonly desktop: Desktop, pub readonly solution: Game }
+  claim any run: List<Push> { replay(@desktop, run) == @solution }
+  claim touches_two_walls(@solution.flight.badge.outline())
+
+// Replays the run, and gives a course only if that ends in a corner.
+pub fn Course.solved_by(desktop: Desktop, run: [Push]) -> Course? {
+  claim (result is not none) == (replay(desktop, run) is some(game) and game.is_won())
+  claim if result is some(course) {
+    course.desktop == desktop and replay(desktop, run) == course.solution
+  }
+
+  solution = try replay(desktop, run)
+  if not solution.is_won() { return none }
+  Course { desktop, solution }
+}
+
+pub fn Course.par(self) -> Int { @solution.bounces + par_allowance }
+
+pub type Stars = Int where 1 <= it <= 3
+
+pub fn Course.stars_for(self, bounces: Int) -> Stars {
+  if bounces <= @par() { 3 } else if bounces <= 2 * @par() { 2 } else { 1 }
+}
