@@ -52,7 +52,7 @@ pub type Column = Int where 0 <= it <= screen_width
 pub type Row = Int where 0 <= it <= screen_height
 
 // x and y are the badge's center, which stays put when it's stretched.
-pub data Badge { x: Column, y: Row, heading: Heading, stretch: Stretch = 1 }
+pub data Badge { x: Column, y: Row, heading: Heading, stretch: Stretch = 0 }
 
 pub fn Badge.center(self) -> Point { Point { x: @x, y: @y } }
 

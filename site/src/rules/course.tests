@@ -7,7 +7,7 @@ import ./run_text
 // Left alone, a square badge here misses the top left corner by two steps.
 const near_miss = Desktop {
   name: "Near miss",
-  start: Badge { x: 18, y: 16, heading: :up_left, stretch: 0 },
+  start: Badge { x: 18, y: 16, heading: :up_left },
   windows: [],
 }
 

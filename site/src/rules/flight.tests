@@ -6,7 +6,7 @@ fn flight_from(start: Badge, windows: [AppWindow]) -> Flight {
 }
 
 // This is a square of 12 by 12.
-fn square(x: Int, y: Int, heading: Heading) -> Badge { Badge { x, y, heading, stretch: 0 } }
+fn square(x: Int, y: Int, heading: Heading) -> Badge { Badge { x, y, heading } }
 
 // Holds a key until the next contact, and says how many ticks that took.
 fn fly(edit flight: Flight, push: Push) -> (Int, Contact) {
