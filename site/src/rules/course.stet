@@ -5,9 +5,6 @@ import ./desktop { Desktop }
 import ./flight { touches_two_walls }
 import ./game { Game, replay }
 
-// Par allows this many more bounces than the recorded run took.
-const par_allowance = 2
-
 pub type Course { pub readonly desktop: Desktop, pub readonly solution: Game }
   claim any run: List<Push> { replay(@desktop, run) == @solution }
   claim touches_two_walls(@solution.flight.badge.outline())
@@ -24,7 +21,9 @@ pub fn Course.solved_by(desktop: Desktop, run: [Push]) -> Course? {
   Course { desktop, solution }
 }
 
-pub fn Course.par(self) -> Int { @solution.bounces + par_allowance }
+// A recorded run is usually close to perfect, so par allows half as many bounces again, and two
+// more.
+pub fn Course.par(self) -> Int { @solution.bounces * 3 / 2 + 2 }
 
 pub type Stars = Int where 1 <= it <= 3
 
