@@ -1,5 +1,5 @@
 // A desktop is a screen with windows on it, and a place for the badge to start from.
-import ./badge { Badge }
+import ./badge { Badge, max_stretch }
 import ./geometry { Corner, Rect }
 
 // What a window shows. All of them are walls, but a pop-up closes when the badge bumps into it.
@@ -32,4 +32,22 @@ pub fn window(app: App, left: Int, top: Int, width: Int, height: Int) -> AppWind
 // Whether a rectangle is inside the screen and outside every window.
 pub fn is_clear(rect: Rect, windows: [AppWindow]) -> Bool {
   rect.is_on_screen() and windows.all(window => not window.frame.overlaps(rect))
+}
+
+// Whether the badge fits into a corner in any shape, once the pop-ups are out of the way.
+pub fn is_open(corner: Corner, windows: [AppWindow]) -> Bool {
+  walls = windows.filter(window => window.app != :pop_up)
+  for stretch in -max_stretch..=max_stretch {
+    outline = Badge { x: 0, y: 0, heading: :down_right, stretch }.outline()
+    if is_clear(corner.tuck(outline), walls) { return true }
+  }
+
+  false
+}
+
+test "a corner is open if just one shape fits, or if only a pop-up covers it" {
+  expect is_open(:top_right, [window(:notes, 60, 4, 36, 20)])
+  expect not is_open(:top_right, [window(:notes, 60, 3, 36, 20)])
+  expect is_open(:bottom_left, [window(:pop_up, 0, 40, 20, 20)])
+  expect not is_open(:bottom_left, [window(:files, 0, 40, 20, 20)])
 }

@@ -39,3 +39,11 @@ pub fn Corner.gap_to(self, rect: Rect) -> Int {
   down = if @y == 0 { rect.top } else { screen_height - rect.bottom }
   across + down
 }
+
+// The same rectangle, moved right into this corner.
+pub fn Corner.tuck(self, rect: Rect) -> Rect {
+  rect.shifted(
+    @x - (if @x == 0 { rect.left } else { rect.right }),
+    @y - (if @y == 0 { rect.top } else { rect.bottom }),
+  )
+}
