@@ -1,11 +1,45 @@
 @import "stet/look";
 
-@palette { color: #ffc94d; gray: cool }
+@palette { color: #ffd45e; gray: cool }
 
 :root {
   --ink: #1b1533;
+  --room: #0e0c1d;
   --screen: #171338;
   --gold: #ffd45e;
+  --bezel: clamp(8px, 1.6vw, 18px);
+  --label-font: 600 0.72rem/1.5 ui-monospace, Menlo, Consolas, monospace;
+  background: var(--room);
 }
 
-main { display: grid; grid-template-columns: repeat(3, 1fr); gap: 1rem; }
+body { background: var(--room); }
+.page { min-height: 100dvh; padding: 0 clamp(0.4rem, 2vw, 1.5rem); background: none; outline: none; }
+
+/* The monitor is as large as it can be with its heading, controls and hint all in view. */
+.console {
+  display: grid;
+  gap: 0.6rem;
+  width: min(100%, max(36rem, (100dvh - 15.5rem) * 1.6 + 2 * var(--bezel)));
+  margin: 0 auto;
+  padding: 0;
+}
+
+.eyebrow { margin: 0; color: var(--gold); font: var(--label-font); letter-spacing: 0.08em; text-transform: uppercase; }
+.hint { margin: 0; color: #c3bddd; text-align: center; text-wrap: balance; }
+
+/* The buttons on the monitor look like a keyboard's keys. */
+.keys { display: flex; flex-wrap: wrap; align-items: center; gap: 0.5rem; }
+
+.key {
+  border: 1.5px solid var(--ink);
+  border-radius: 0.5rem;
+  background: #fbf6ea;
+  color: var(--ink);
+  box-shadow: 0 3px 0 var(--ink);
+  font-weight: 700;
+  outline-color: #4a35c9;
+}
+
+.key:hover:enabled { background: #fff; }
+.key.go, .key.go:hover:enabled { background: var(--gold); }
+.key:active:enabled, .key.down { translate: 0 3px; box-shadow: none; }

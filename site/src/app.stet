@@ -1,14 +1,11 @@
-import ./rules/catalog { levels }
-import ./views/screen { Logo, Scenery, Screen }
+import site
+import ./state/keys
+import ./views/playing { Playing }
+
+const config = site.Config { base: "./" }
 
 view Page() {
-  <main class="dark">
-    for i, level in levels key i {
-      desktop = level.course.desktop
-      <Screen role="img" aria-label={desktop.name}>
-        <Scenery windows={desktop.windows}/>
-        <Logo badge={desktop.start} dye={:cyan}/>
-      </Screen>
-    }
-  </main>
+  <div class="page dark" on.keydown={keys.key_down(event)} on.keyup={keys.key_up(event)}>
+    <Playing/>
+  </div>
 }

@@ -1,12 +1,60 @@
-import test_tabs { css, open_tab }
+// Playing a screen with the keyboard.
+import test_tabs { css, open_tab, wait }
+import ./helpers { badge_center, badge_size }
 
 with test_tabs
 
-test "a desktop is drawn with its windows, and only its uncovered corners glow" {
+test "the badge waits for Start, and then goes 20 steps a second along its diagonal" {
   tab = open_tab("/")
-  screen = `[aria-label="Last Corner Standing"]`
-  expect tab.texts(css("{screen} .window")) == ["Files", "Music", "Charts"]
-  expect tab.attribute(css("{screen} .app-charts"), "x") == "72"
-  expect tab.attribute(css("{screen} .goal"), "data-corner") == "top_right"
-  expect tab.attribute(css("{screen} .logo"), "x") == "62"
+  wait(1s)
+  expect badge_center(tab) == (70.0, 34.0)
+  tab.click("Start")
+  wait(500ms)
+  (x, y) = badge_center(tab)
+  expect 60.0 <= x <= 60.7 and (x + y - 104.0).abs() < 0.001
+}
+
+test "a tap is one notch, a held key goes all the way, and the shape stays" {
+  tab = open_tab("/")
+  tab.press("up")
+  wait(300ms)
+  expect badge_size(tab) == (10.0, 14.0)
+  tab.key_down("d")
+  wait(1s)
+  tab.key_up("d")
+  wait(500ms)
+  expect badge_size(tab) == (20.0, 4.0)
+}
+
+test "holding the right arrow takes the first screen's corner in three bounces" {
+  tab = open_tab("/")
+  tab.key_down("right")
+  wait(8s)
+  expect badge_center(tab) == (86.0, 58.0)
+  expect tab.texts(css(".score dd")) == ["3", "6"]
+}
+
+test "Pause stops the badge, and Restart puts it back" {
+  tab = open_tab("/")
+  tab.press("right")
+  wait(2s)
+  tab.click("Pause")
+  paused_at = badge_center(tab)
+  wait(1s)
+  expect badge_center(tab) == paused_at and tab.texts(css("#bounces")) == ["1"]
+  tab.click("Restart")
+  wait(1s)
+  expect badge_center(tab) == (70.0, 34.0) and badge_size(tab) == (12.0, 12.0)
+  expect tab.texts(css("#bounces")) == ["0"]
+}
+
+test "leaving the window pauses the game and lets go of the keys" {
+  tab = open_tab("/")
+  tab.key_down("right")
+  wait(100ms)
+  tab.hide()
+  tab.show()
+  tab.click("Resume")
+  wait(1s)
+  expect badge_size(tab) == (14.0, 10.0)
 }

@@ -1,0 +1,20 @@
+// What the page tests share.
+import test_tabs { BrowserTab, css, open_tab, wait }
+
+pub fn number_in(tab: BrowserTab, selector: Str, attribute: Str) -> F64 {
+  text = tab.attribute(css(selector), attribute) else panic("{selector} has no {attribute}")
+  text.to_float() else panic("{text} isn't a number")
+}
+
+// The badge's width and height, as it's drawn.
+pub fn badge_size(tab: BrowserTab) -> (F64, F64) {
+  (number_in(tab, ".glass .logo", "width"), number_in(tab, ".glass .logo", "height"))
+}
+
+pub fn badge_center(tab: BrowserTab) -> (F64, F64) {
+  (width, height) = badge_size(tab)
+  (
+    number_in(tab, ".glass .logo", "x") + width / 2.0,
+    number_in(tab, ".glass .logo", "y") + height / 2.0,
+  )
+}

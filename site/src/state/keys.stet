@@ -1,0 +1,21 @@
+// The keys that stretch the badge. They go by their place on the keyboard, so that WASD works with
+// any layout.
+import ../rules/badge { Push }
+import ./play
+
+table push_for(code: Str) -> Push? {
+  "ArrowLeft" or "ArrowRight" or "KeyA" or "KeyD" => :wider
+  "ArrowUp" or "ArrowDown" or "KeyW" or "KeyS" => :taller
+  else                                         => none
+}
+
+pub fn key_down(event: KeyEvent) {
+  if event.ctrl or event.alt or event.meta { return }
+  push = push_for(event.code) else return
+  event.prevent_default()
+
+  // A key that's still down from the last game doesn't start the next one.
+  if not event.repeat { play.press(event.code, push) }
+}
+
+pub fn key_up(event: KeyEvent) { play.release(event.code) }

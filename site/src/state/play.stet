@@ -1,0 +1,77 @@
+// The game that's on the screen, and the loop that drives it.
+import ../rules/badge { Push }
+import ../rules/catalog { levels }
+import ../rules/controls { Controls }
+import ../rules/desktop { Desktop }
+import ../rules/game { Game }
+import ../rules/pacer { Pacer }
+
+pub type Phase = ready | running | paused | over
+
+pub var level = levels[0]
+pub var game = new_game(levels[0].course.desktop)
+pub var phase = Phase.ready
+pub var controls = Controls()
+pub var pacer = Pacer()
+
+fn new_game(desktop: Desktop) -> Game {
+  Game.start(desktop) else panic("only a desktop with room for the badge is played")
+}
+
+pub fn restart() {
+  @game = new_game(@level.course.desktop)
+  @phase = :ready
+  @controls = Controls()
+  @pacer = Pacer()
+}
+
+pub fn resume() {
+  if @phase != :over { @phase = :running }
+}
+
+pub fn pause() {
+  if @phase == :running { @phase = :paused }
+  @controls = Controls()
+}
+
+pub fn toggle() {
+  if @phase == :running { pause() } else { resume() }
+}
+
+// Stretching also sets the badge off, so there's no separate key to learn.
+pub fn press(source: Str, push: Push) {
+  if @phase == :over { return }
+  @controls.press(source, push)
+  resume()
+}
+
+pub fn release(source: Str) { @controls.release(source) }
+
+task fly {
+  run while @phase == :running
+
+  var last_frame = await Window.next_frame()
+  while not @game.is_over() {
+    now = await Window.next_frame()
+    for _ in 0..@pacer.advance(now - last_frame) { tick() }
+    last_frame = now
+  }
+
+  finish()
+}
+
+fn tick() { _ = @game.tick(@controls.next_push()) }
+
+fn finish() {
+  @phase = :over
+  @controls = Controls()
+  @pacer = Pacer()
+}
+
+// A key that's let go in another window is never reported, and nobody is watching the badge.
+task pause_when_away {
+  loop {
+    await Window.wait_for(["blur"])
+    pause()
+  }
+}

@@ -1,0 +1,23 @@
+.marquee { display: flex; align-items: end; justify-content: space-between; gap: 1rem; padding: 0 0.4rem; }
+h1 { margin: 0; font-size: clamp(1.15rem, 3.6vw, 1.7rem); line-height: 1.15; }
+hgroup { display: block; min-width: 0; overflow-wrap: anywhere; }
+
+.monitor {
+  padding: var(--bezel) var(--bezel) 0;
+  border-radius: calc(var(--bezel) * 1.3);
+  background: linear-gradient(#ece4d2, #d5cab3);
+  box-shadow: inset 0 2px 0 #fff9, inset 0 -4px 0 #0002, 0 1.5rem 5rem -1rem #6a55ff38;
+}
+
+.glass { position: relative; overflow: hidden; container-type: inline-size; box-shadow: 0 0 0 3px #0c0a1c; }
+
+.chin {
+  display: flex;
+  flex-wrap: wrap;
+  align-items: center;
+  justify-content: space-between;
+  gap: 0.6rem 1rem;
+  padding: 0.85rem 0 1rem;
+  background: none;
+  color: var(--ink);
+}
