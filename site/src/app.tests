@@ -58,3 +58,14 @@ test "leaving the window pauses the game and lets go of the keys" {
   wait(1s)
   expect badge_size(tab) == (14.0, 10.0)
 }
+
+test "the whole path stays on the screen, a thread for each leg" {
+  tab = open_tab("/")
+  tab.key_down("right")
+  wait(8s)
+  legs = ["M46 58L70 34", "M10 22L46 58", "M10 22L30 2", "M30 2L86 58"]
+  expect tab.count(css(".glass .under .yarn")) == 4
+  for i, leg in legs {
+    expect tab.attribute(css(".glass .under > :nth-child({i + 1}) .yarn"), "d") == leg
+  }
+}

@@ -4,6 +4,7 @@ import ../rules/dye { Dye }
 import ../state/play
 import ./monitor { Marquee, Monitor }
 import ./screen { Logo, Scenery, Screen }
+import ./threads { Weave }
 
 pub view Playing() {
   live desktop = play.level.course.desktop
@@ -17,6 +18,7 @@ pub view Playing() {
     </Marquee>
     <Monitor>
       <Screen role="img" aria-label="The desktop">
+        <Weave game={play.game}/>
         <Scenery windows={play.game.flight.windows}/>
         <Logo
           badge={play.game.flight.badge}
