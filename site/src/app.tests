@@ -69,3 +69,41 @@ test "the whole path stays on the screen, a thread for each leg" {
     expect tab.attribute(css(".glass .under > :nth-child({i + 1}) .yarn"), "d") == leg
   }
 }
+
+test "the guide shows the next three walls, and turns gold when the last is a corner" {
+  tab = open_tab("/")
+  expect tab.attribute(css(".dots"), "points") == "10,6 6,10 50,54 70,34"
+  tab.key_down("right")
+  wait(1s)
+  expect tab.attribute(css(".dots"), "points")?.starts_with("30,2 10,22 46,58 ") == true
+  expect tab.count(css(".on-target")) == 0
+  wait(500ms)
+  expect tab.attribute(css(".on-target .dots"), "points")?.starts_with("86,58 30,2 10,22 ") == true
+}
+
+test "a click on a pad is one notch, and so is Enter" {
+  tab = open_tab("/")
+  tab.click("Wide")
+  wait(500ms)
+  expect badge_size(tab) == (14.0, 10.0)
+  expect tab.name_of(css(".gauge")) == "Shape 6 of 9, from tall to wide"
+  tab.press_in("Wide", "enter")
+  wait(500ms)
+  expect badge_size(tab) == (16.0, 8.0)
+}
+
+test "a pad repeats while it's held, and lets go if the pointer slides off or the touch is cut short" {
+  tab = open_tab("/")
+  tab.point_at("Tall", 10.0, 10.0)
+  tab.pointer_down()
+  wait(300ms)
+  tab.point_at("Tall", 10.0, -200.0)
+  tab.pointer_up()
+  wait(200ms)
+  expect badge_size(tab) == (8.0, 16.0)
+
+  tab.finger_down("Wide", 10.0, 10.0)
+  tab.cancel_touch()
+  wait(1s)
+  expect badge_size(tab) == (10.0, 14.0)
+}

@@ -47,6 +47,11 @@ pub fn press(source: Str, push: Push) {
 
 pub fn release(source: Str) { @controls.release(source) }
 
+pub fn tap(push: Push) {
+  press("tap", push)
+  release("tap")
+}
+
 task fly {
   run while @phase == :running
 

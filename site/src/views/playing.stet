@@ -2,7 +2,9 @@
 import icons { Icon }
 import ../rules/dye { Dye }
 import ../state/play
+import ./guide { Guide }
 import ./monitor { Marquee, Monitor }
+import ./pads { Pads }
 import ./screen { Logo, Scenery, Screen }
 import ./threads { Weave }
 
@@ -18,15 +20,19 @@ pub view Playing() {
     </Marquee>
     <Monitor>
       <Screen role="img" aria-label="The desktop">
-        <Weave game={play.game}/>
+        <g class="backdrop"><Weave game={play.game}/></g>
         <Scenery windows={play.game.flight.windows}/>
+        if not play.game.is_over() { <Guide flight={play.game.flight}/> }
         <Logo
           badge={play.game.flight.badge}
           dye={Dye.after(play.game.bounces)}
           progress={play.pacer.progress}
         />
       </Screen>
-      view chin() { <Transport/> }
+      view chin() {
+        <Pads/>
+        <Transport/>
+      }
     </Monitor>
     <p class="hint">{play.level.hint}</p>
   </main>

@@ -1,0 +1,25 @@
+// The dotted line that shows where the badge is going, with its outline at each wall.
+import ../rules/flight { Flight }
+import ../rules/forecast { forecast }
+
+pub view Guide(flight: Flight) {
+  live ahead = forecast(flight)
+
+  // The line is drawn from its far end, so that its dots stay still as the badge eats them up.
+  live points = ([flight.badge] + @ahead.landings).reversed().map(it => "{it.x},{it.y}").join(" ")
+
+  <g class="guide" class.on-target={@ahead.ends_in_corner}>
+    <polyline class="shadow" points={@points}/>
+    <polyline class="dots" points={@points}/>
+    for i, landing in @ahead.landings key i {
+      outline = landing.outline()
+      <rect
+        x={outline.left}
+        y={outline.top}
+        width={outline.width()}
+        height={outline.height()}
+        rx="0.5"
+      />
+    }
+  </g>
+}

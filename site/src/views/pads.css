@@ -1,0 +1,10 @@
+.pads { display: flex; align-items: center; gap: 0.7rem; }
+.pad { touch-action: none; user-select: none; -webkit-user-select: none; }
+.gauge { display: flex; align-items: center; gap: 3px; }
+.gauge span { border-radius: 1.5px; background: #1b153330; }
+.gauge .current { background: #4a35c9; }
+
+@media (max-width: 44rem) {
+  .pads { width: 100%; gap: 0.5rem; }
+  .pad { flex: 1; flex-direction: column; height: 5.5rem; font-size: 1.05rem; }
+}
