@@ -41,5 +41,6 @@ body { background: var(--room); }
 }
 
 .key:hover:enabled { background: #fff; }
+.key.go { min-width: 7rem; }
 .key.go, .key.go:hover:enabled { background: var(--gold); }
 .key:active:enabled, .key.down { translate: 0 3px; box-shadow: none; }

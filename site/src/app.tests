@@ -1,6 +1,6 @@
 // Playing a screen with the keyboard.
 import test_tabs { css, open_tab, wait }
-import ./helpers { badge_center, badge_size }
+import ./helpers { badge_center, badge_size, win_first_screen }
 
 with test_tabs
 
@@ -64,9 +64,9 @@ test "the whole path stays on the screen, a thread for each leg" {
   tab.key_down("right")
   wait(8s)
   legs = ["M46 58L70 34", "M10 22L46 58", "M10 22L30 2", "M30 2L86 58"]
-  expect tab.count(css(".glass .under .yarn")) == 4
+  expect tab.count(css(".backdrop .under .yarn")) == 4
   for i, leg in legs {
-    expect tab.attribute(css(".glass .under > :nth-child({i + 1}) .yarn"), "d") == leg
+    expect tab.attribute(css(".backdrop .under > :nth-child({i + 1}) .yarn"), "d") == leg
   }
 }
 
@@ -106,4 +106,46 @@ test "a pad repeats while it's held, and lets go if the pointer slides off or th
   tab.cancel_touch()
   wait(1s)
   expect badge_size(tab) == (10.0, 14.0)
+}
+
+test "a corner is scored, and opens the next screen" {
+  tab = open_tab("/")
+  expect not tab.is_visible("Next screen")
+  win_first_screen(tab)
+  expect tab.texts(css(".verdict")) == ["Perfect corner! Bottom right, after 3 bounces."]
+  expect tab.name_of(css(".verdict .stars")) == "3 of 3 stars"
+  tab.press("space")
+  expect tab.texts(css("hgroup")) == ["Screen 2 of 12 Note to Self"]
+  expect tab.texts(css(".score dd")) == ["0", "9"] and tab.count(css(".yarn")) == 0
+}
+
+test "a key that's still held from one screen doesn't start the next" {
+  tab = open_tab("/")
+  tab.key_down("right")
+  wait(8s)
+  tab.click("Next screen")
+  tab.key_repeat("right")
+  wait(1s)
+  expect badge_center(tab) == (16.0, 42.0)
+}
+
+test "the pattern is saved as a picture that stands alone" {
+  tab = open_tab("/")
+  tab.set_frame_rate(4)
+  win_first_screen(tab)
+  tab.click("Save pattern")
+  [file] = tab.downloads() else panic("there should be one file")
+  expect file.name == "Fresh Install.svg"
+  expect file.text().contains(`xmlns="http://www.w3.org/2000/svg"`)
+  expect file.text().contains(`d="M30 2L86 58"`) and file.text().contains(`stroke="#a68bff"`)
+}
+
+test "after ten minutes without a corner the screen sleeps, and nothing opens" {
+  set_time_limit(120s)
+  tab = open_tab("/")
+  tab.set_frame_rate(4)
+  tab.click("Start")
+  wait(602s)
+  expect tab.texts(css(".verdict h2")) == ["The screen went to sleep"]
+  expect not tab.is_visible("Next screen") and tab.is_focused("Play again")
 }

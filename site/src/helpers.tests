@@ -18,3 +18,10 @@ pub fn badge_center(tab: BrowserTab) -> (F64, F64) {
     number_in(tab, ".glass .logo", "y") + height / 2.0,
   )
 }
+
+// Holding the right arrow solves the first screen, in three bounces.
+pub fn win_first_screen(tab: BrowserTab) {
+  tab.key_down("right")
+  wait(7500ms)
+  tab.key_up("right")
+}

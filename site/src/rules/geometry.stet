@@ -27,10 +27,10 @@ pub fn Rect.is_on_screen(self) -> Bool {
 pub fn Rect.covers(self, x: Int, y: Int) -> Bool { @left <= x < @right and @top <= y < @bottom }
 
 pub table Corner | x: Int       | y: Int        | label: Str {
-  top_left       | 0            | 0             | "top left"
-  top_right      | screen_width | 0             | "top right"
-  bottom_left    | 0            | screen_height | "bottom left"
-  bottom_right   | screen_width | screen_height | "bottom right"
+  top_left       | 0            | 0             | "Top left"
+  top_right      | screen_width | 0             | "Top right"
+  bottom_left    | 0            | screen_height | "Bottom left"
+  bottom_right   | screen_width | screen_height | "Bottom right"
 }
 
 // How far a rectangle on the screen is from the two walls that meet at this corner, added together.

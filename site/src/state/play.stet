@@ -8,7 +8,8 @@ import ../rules/pacer { Pacer }
 
 pub type Phase = ready | running | paused | over
 
-pub var level = levels[0]
+pub var level_index = 0
+pub live level = levels[@level_index]
 pub var game = new_game(levels[0].course.desktop)
 pub var phase = Phase.ready
 pub var controls = Controls()
@@ -16,6 +17,11 @@ pub var pacer = Pacer()
 
 fn new_game(desktop: Desktop) -> Game {
   Game.start(desktop) else panic("only a desktop with room for the badge is played")
+}
+
+pub fn open_level(index: Int) {
+  @level_index = index
+  restart()
 }
 
 pub fn restart() {

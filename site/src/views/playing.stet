@@ -1,18 +1,20 @@
 // The screen on which a game is played.
-import icons { Icon }
+import ../rules/catalog { levels }
 import ../rules/dye { Dye }
 import ../state/play
+import ./ending { Ending }
 import ./guide { Guide }
 import ./monitor { Marquee, Monitor }
 import ./pads { Pads }
 import ./screen { Logo, Scenery, Screen }
 import ./threads { Weave }
+import ./transport { Transport }
 
 pub view Playing() {
   live desktop = play.level.course.desktop
 
   <main class="console">
-    <Marquee eyebrow="Screen 1 of 12" title={@desktop.name}>
+    <Marquee eyebrow="Screen {play.level_index + 1} of {levels.size}" title={@desktop.name}>
       <dl class="score">
         <div><dt>"Bounces"</dt><dd id="bounces">{play.game.bounces}</dd></div>
         <div><dt>"Par"</dt><dd id="par">{play.level.course.par()}</dd></div>
@@ -29,6 +31,7 @@ pub view Playing() {
           progress={play.pacer.progress}
         />
       </Screen>
+      if play.phase == :over { <Ending/> }
       view chin() {
         <Pads/>
         <Transport/>
@@ -36,23 +39,4 @@ pub view Playing() {
     </Monitor>
     <p class="hint">{play.level.hint}</p>
   </main>
-}
-
-view Transport() {
-  <div class="keys">
-    <button
-      class="key go"
-      id="go"
-      autofocus
-      disabled={play.phase == :over}
-      on.click={play.toggle()}
-    >
-      match play.phase {
-        :ready | :over => { <Icon name={icons.play}/> "Start" }
-        :running => { <Icon name={icons.pause}/> "Pause" }
-        :paused => { <Icon name={icons.play}/> "Resume" }
-      }
-    </button>
-    <button class="key" on.click={play.restart()}><Icon name={icons.rotate_ccw}/>"Restart"</button>
-  </div>
 }

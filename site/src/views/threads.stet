@@ -1,5 +1,7 @@
 // Draws a path as cloth. Every thread is drawn whole, and then again as dashes wherever it's on
 // top, so that nothing has to look for the crossings.
+//
+// It's styled by attributes, so that a copy that's saved as a file needs no style sheet.
 import ../rules/dye { Dye }
 import ../rules/game { Game }
 import ../rules/weave { Thread, threads_of }
@@ -13,22 +15,50 @@ pub view Weave(game: Game) {
   live loose =
     Thread.between(@turns[@turns.size - 1], game.flight.badge.center(), Dye.after(game.bounces))
 
-  for is_on_top in [false, true] {
-    <g class={if is_on_top { "over" } else { "under" }}>
-      for i, thread in @threads key i { <Strand thread={thread}/> }
-      if @loose.from != @loose.to { <Strand thread={@loose}/> }
-    </g>
-  }
+  <g class="under" stroke-linecap="round">
+    for i, thread in @threads key i { <Strand thread={thread} color={thread.dye.shade}/> }
+    if @loose.from != @loose.to { <Strand thread={@loose} color={@loose.dye.shade}/> }
+  </g>
+  <g class="over" stroke-dasharray={step_length}>
+    for i, thread in @threads key i { <Strand thread={thread} color={thread.dye.color}/> }
+    if @loose.from != @loose.to { <Strand thread={@loose} color={@loose.dye.color}/> }
+  </g>
 }
 
-view Strand(thread: Thread) {
-  live line = "M{thread.from.x} {thread.from.y}L{thread.to.x} {thread.to.y}"
+// Broad, sheer stripes along the path, which mix as a tartan's do. The more there are, the fainter
+// each one is.
+pub view Bands(game: Game) {
+  live threads = threads_of(game.turns)
+  live opacity = min(0.3, 0.9 / F64(@threads.size + 1).sqrt())
+
+  <g stroke-linecap="square" stroke-opacity={@opacity}>
+    for i, thread in @threads key i {
+      <g stroke={thread.dye.color}>
+        <path d={line_of(thread)} stroke-width="14"/>
+        <path d={line_of(thread)} stroke-width="5.6"/>
+        <path
+          d={line_of(thread)}
+          stroke-width="14"
+          stroke-linecap="butt"
+          stroke-dasharray={step_length / 2.0}
+        />
+      </g>
+    }
+  </g>
+}
+
+fn line_of(thread: Thread) -> Text {
+  "M{thread.from.x} {thread.from.y}L{thread.to.x} {thread.to.y}"
+}
+
+view Strand(thread: Thread, color: Literal) {
+  live line = line_of(thread)
 
   // A dash is one step long, and is centered on a point of the grid.
   live offset = step_length * (if thread.is_on_top_at(thread.from.x) { 0.5 } else { 1.5 })
 
-  <g style.color={thread.dye.color} stroke-dashoffset={@offset}>
-    <path class="edge" d={@line}/>
-    <path class="yarn" d={@line}/>
+  <g stroke-dashoffset={@offset}>
+    <path d={@line} stroke="#0d0a24" stroke-width="1.41"/>
+    <path class="yarn" d={@line} stroke={color} stroke-width="1.1"/>
   </g>
 }
