@@ -1,6 +1,7 @@
 // The keys that stretch the badge. They go by their place on the keyboard, so that WASD works with
 // any layout.
 import ../rules/badge { Push }
+import ./place
 import ./play
 
 table push_for(code: Str) -> Push? {
@@ -10,7 +11,7 @@ table push_for(code: Str) -> Push? {
 }
 
 pub fn key_down(event: KeyEvent) {
-  if event.ctrl or event.alt or event.meta { return }
+  if place.current != :play or event.ctrl or event.alt or event.meta { return }
   push = push_for(event.code) else return
   event.prevent_default()
 

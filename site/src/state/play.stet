@@ -2,15 +2,19 @@
 import ../rules/badge { Push }
 import ../rules/catalog { levels }
 import ../rules/controls { Controls }
+import ../rules/course { Course }
 import ../rules/desktop { Desktop }
 import ../rules/game { Game }
 import ../rules/pacer { Pacer }
+import ../rules/progress
+import ./library
+import ./place
 
 pub type Phase = ready | running | paused | over
 
-pub var level_index = 0
+pub var level_index = progress.first_unsolved(library.bests)
 pub live level = levels[@level_index]
-pub var game = new_game(levels[0].course.desktop)
+pub var game = new_game(@level.course.desktop)
 pub var phase = Phase.ready
 pub var controls = Controls()
 pub var pacer = Pacer()
@@ -22,6 +26,7 @@ fn new_game(desktop: Desktop) -> Game {
 pub fn open_level(index: Int) {
   @level_index = index
   restart()
+  place.go(:play)
 }
 
 pub fn restart() {
@@ -74,9 +79,16 @@ task fly {
 fn tick() { _ = @game.tick(@controls.next_push()) }
 
 fn finish() {
+  if Course.solved_by(@level.course.desktop, @game.run) is some(solved) { library.record(solved) }
   @phase = :over
   @controls = Controls()
   @pacer = Pacer()
+}
+
+task pause_on_leaving {
+  restart on place.current
+
+  if place.current != :play { pause() }
 }
 
 // A key that's let go in another window is never reported, and nobody is watching the badge.

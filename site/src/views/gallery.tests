@@ -1,0 +1,50 @@
+import test_tabs { css, open_tab, wait }
+import ../helpers { badge_center, win_first_screen }
+
+with test_tabs
+
+test "at first only one screen is open" {
+  tab = open_tab("/#screens")
+  expect tab.texts(css(".marquee")) == ["0 of 12 corners hit Your quilt 0 of 36 stars"]
+  expect tab.is_enabled("Play Fresh Install") and tab.count(css(".patch:disabled")) == 11
+  expect tab.texts(css(".quilt li p"))[..2] == ["Par 6", "Opens after screen 1"]
+}
+
+test "a corner is remembered, with its score and its pattern, and play goes on from there" {
+  tab = open_tab("/#play")
+  win_first_screen(tab)
+  tab.reload()
+  expect tab.texts(css("h1")) == ["Note to Self"]
+  tab.click("Screens")
+  expect tab.texts(css(".marquee")) == ["1 of 12 corners hit Your quilt 3 of 36 stars"]
+  expect tab.texts(css(".quilt li p"))[..3] == ["Best 3, par 6", "Par 9", "Opens after screen 2"]
+  expect tab.attribute(css("#path-1 .under > :last-child .yarn"), "d") == "M30 2L86 58"
+  tab.click("Play Fresh Install")
+  expect tab.texts(css("h1")) == ["Fresh Install"]
+}
+
+test "looking at the quilt pauses the game, and the arrows don't stretch it there" {
+  tab = open_tab("/#play")
+  tab.click("Start")
+  wait(1s)
+  left_at = badge_center(tab)
+  tab.click("Screens")
+  tab.press("down")
+  wait(2s)
+  tab.back()
+  expect badge_center(tab) == left_at and tab.is_visible("Resume")
+}
+
+test "a corner in one tab opens the next screen in another" {
+  other = open_tab("/#screens")
+  win_first_screen(open_tab("/#play"))
+  expect other.is_enabled("Play Note to Self")
+}
+
+test "play goes on when nothing can be saved" {
+  tab = open_tab("/#play")
+  tab.set_storage_full(true)
+  win_first_screen(tab)
+  tab.click("Next screen")
+  expect tab.texts(css("h1")) == ["Note to Self"]
+}

@@ -1,0 +1,20 @@
+import icons { Icon }
+import ../state/place { Place }
+
+pub view MenuBar() {
+  <header>
+    <a class="brand" href="#">
+      <span class="mark"></span><span class="wide-only">"Hit the Corner"</span>
+    </a>
+    <nav>
+      <Link to={:play}><Icon name={icons.monitor}/>"Play"</Link>
+      <Link to={:screens}><Icon name={icons.layout_grid}/>"Screens"</Link>
+    </nav>
+  </header>
+}
+
+view Link(to: Place, children: view()) {
+  <a href="#{to.name}" aria-current={if place.current == to { "page" }}>
+    children()
+  </a>
+}
