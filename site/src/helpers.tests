@@ -1,5 +1,6 @@
 // What the page tests share.
-import test_tabs { BrowserTab, css, open_tab, wait }
+import test_tabs { BrowserTab, css, wait }
+import ./rules/badge { Push }
 
 pub fn number_in(tab: BrowserTab, selector: Str, attribute: Str) -> F64 {
   text = tab.attribute(css(selector), attribute) else panic("{selector} has no {attribute}")
@@ -24,4 +25,19 @@ pub fn win_first_screen(tab: BrowserTab) {
   tab.key_down("right")
   wait(7500ms)
   tab.key_up("right")
+}
+
+// Starts the game and taps out a run on the keyboard, each key in the middle of the tick before.
+pub fn tap_out(tab: BrowserTab, run: [Push]) {
+  tab.click("Start")
+  wait(40ms)
+  for push in run {
+    if push != :rest {
+      tab.press(if push == :wider { "right" } else { "up" })
+    }
+
+    wait(50ms)
+  }
+
+  wait(100ms)
 }

@@ -16,7 +16,11 @@ pub fn key_down(event: KeyEvent) {
   event.prevent_default()
 
   // A key that's still down from the last game doesn't start the next one.
-  if not event.repeat { play.press(event.code, push) }
+  if event.repeat { return }
+  play.press(event.code, push)
+
+  // Space then pauses, whichever button was clicked last.
+  Window.focus("go")
 }
 
 pub fn key_up(event: KeyEvent) { play.release(event.code) }

@@ -19,6 +19,17 @@ pub var phase = Phase.ready
 pub var controls = Controls()
 pub var pacer = Pacer()
 
+// The recorded run, while that's playing in place of the player.
+var demo: List<Push>? = none
+pub live is_watching = @demo is not none
+
+// The player's own solution, once they've hit a corner. One that they only watched doesn't count.
+pub live solved = if @game.is_won() and not @is_watching {
+  Course.solved_by(@level.course.desktop, @game.run)
+} else {
+  none
+}
+
 fn new_game(desktop: Desktop) -> Game {
   Game.start(desktop) else panic("only a desktop with room for the badge is played")
 }
@@ -32,8 +43,15 @@ pub fn open_level(index: Int) {
 pub fn restart() {
   @game = new_game(@level.course.desktop)
   @phase = :ready
+  @demo = none
   @controls = Controls()
   @pacer = Pacer()
+}
+
+pub fn watch() {
+  restart()
+  @demo = @level.course.solution.run
+  resume()
 }
 
 pub fn resume() {
@@ -51,7 +69,7 @@ pub fn toggle() {
 
 // Stretching also sets the badge off, so there's no separate key to learn.
 pub fn press(source: Str, push: Push) {
-  if @phase == :over { return }
+  if @phase == :over or @is_watching { return }
   @controls.press(source, push)
   resume()
 }
@@ -76,10 +94,14 @@ task fly {
   finish()
 }
 
-fn tick() { _ = @game.tick(@controls.next_push()) }
+fn tick() {
+  if @game.is_over() { return }
+  push = if @demo is some(run) { run[@game.run.size] } else { @controls.next_push() }
+  _ = @game.tick(push)
+}
 
 fn finish() {
-  if Course.solved_by(@level.course.desktop, @game.run) is some(solved) { library.record(solved) }
+  if @solved is some(solved) { library.record(solved) }
   @phase = :over
   @controls = Controls()
   @pacer = Pacer()

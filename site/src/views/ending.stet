@@ -26,7 +26,10 @@ pub view Ending() {
 view Verdict() {
   live bounces = play.game.bounces.with_noun("bounce", "bounces")
 
-  if play.game.corner is some(corner) {
+  if play.is_watching {
+    <h2>"That's one way to do it"</h2>
+    <p>"The recorded run takes {@bounces}. Now it's your turn."</p>
+  } else if play.game.corner is some(corner) {
     <h2>
       if play.level_index == levels.size - 1 {
         "That was the last corner!"

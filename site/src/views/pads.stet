@@ -16,6 +16,7 @@ view Pad(push: Push, children: view()) {
   // A click that has no count came from a keyboard or a screen reader, and is one tap.
   <button
     class="key pad"
+    disabled={play.is_watching or play.phase == :over}
     class.down={play.controls.held() == push}
     on.pointerdown={if event.button == 0 { play.press("pointer {event.id}", push) }}
     on.pointermove={}

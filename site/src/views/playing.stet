@@ -31,7 +31,12 @@ pub view Playing() {
           progress={play.pacer.progress}
         />
       </Screen>
-      if play.phase == :over { <Ending/> }
+      match play.phase {
+        :over => <Ending/>
+        :paused => <p class="caption">"Paused"</p>
+        :running if play.is_watching => <p class="caption">"Recorded run"</p>
+        else => {}
+      }
       view chin() {
         <Pads/>
         <Transport/>

@@ -6,12 +6,38 @@ import ./cloth
 
 pub view Transport() {
   <div class="keys">
-    if play.phase == :over { <AfterPlay/> } else { <DuringPlay/> }
+    if play.phase != :over {
+      <DuringPlay/>
+    } else if play.is_watching {
+      <AfterWatching/>
+    } else {
+      <AfterPlay/>
+    }
   </div>
 }
 
 view DuringPlay() {
-  <button class="key" on.click={play.restart()}><Icon name={icons.rotate_ccw}/>"Restart"</button>
+  if not play.is_watching {
+    <button
+      class="key"
+      on.click={
+        play.watch()
+        Window.focus("go")
+      }
+    >
+      <Icon name={icons.eye}/>"Show me"
+    </button>
+  }
+  <button
+    class="key"
+    on.click={
+      play.restart()
+      Window.focus("go")
+    }
+  >
+    <Icon name={icons.rotate_ccw}/>
+    if play.is_watching { "My turn" } else { "Restart" }
+  </button>
   <button class="key go" id="go" autofocus on.click={play.toggle()}>
     <Icon name={if play.phase == :running { icons.pause } else { icons.play }}/>
     match play.phase {
@@ -20,6 +46,11 @@ view DuringPlay() {
       else => "Start"
     }
   </button>
+}
+
+view AfterWatching() {
+  <button class="key" on.click={play.watch()}><Icon name={icons.eye}/>"Watch again"</button>
+  <button class="key go" autofocus on.click={play.restart()}>"My turn"</button>
 }
 
 view AfterPlay() {

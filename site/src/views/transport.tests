@@ -1,0 +1,50 @@
+import test_tabs { css, open_tab, wait }
+import ../helpers { badge_center, badge_size, tap_out }
+
+with test_tabs
+
+test "all twelve screens can be played through from the keyboard" {
+  set_time_limit(120s)
+  tab = open_tab("/#play")
+  for i, bounces in [3, 5, 4, 6, 8, 9, 9, 8, 13, 15, 11, 35] {
+    if i > 0 { tab.click("Next screen") }
+    tap_out(tab, levels[i].course.solution.run)
+    expect tab.has_text(css(".verdict"), "after {bounces} bounces")
+  }
+
+  expect tab.texts(css(".verdict h2")) == ["That was the last corner!"]
+  tab.click("Screens")
+  expect tab.texts(css(".marquee")) == ["12 of 12 corners hit Your quilt 36 of 36 stars"]
+}
+
+test "the recorded run ignores the keys, reaches its corner, and earns nothing" {
+  tab = open_tab("/#play")
+  tab.click("Show me")
+  tab.key_down("up")
+  wait(8s)
+  tab.key_up("up")
+  expect badge_center(tab) == (86.0, 58.0)
+  expect tab.has_text(css(".verdict"), "The recorded run takes 3 bounces.")
+  expect not tab.is_visible("Next screen")
+  tab.click("Screens")
+  expect tab.is_disabled("Play Note to Self")
+}
+
+test "My turn stops the recorded run and hands the badge back" {
+  tab = open_tab("/#play")
+  tab.click("Show me")
+  wait(2s)
+  tab.click("My turn")
+  tab.press("up")
+  wait(1s)
+  expect badge_size(tab) == (10.0, 14.0)
+}
+
+test "Space pauses after a click on Restart, and doesn't restart again" {
+  tab = open_tab("/#play")
+  tab.click("Restart")
+  tab.press("right")
+  wait(2s)
+  tab.press("space")
+  expect tab.is_visible("Paused") and tab.texts(css("#bounces")) == ["1"]
+}
