@@ -1,11 +1,11 @@
 // Playing a screen with the keyboard.
 import test_tabs { css, open_tab, wait }
-import ./helpers { badge_center, badge_size, win_first_screen }
+import ./helpers { open_muted, badge_center, badge_size, win_first_screen }
 
 with test_tabs
 
 test "the badge waits for Start, and then goes 20 steps a second along its diagonal" {
-  tab = open_tab("/#play")
+  tab = open_muted("/#play")
   wait(1s)
   expect badge_center(tab) == (70.0, 34.0)
   tab.click("Start")
@@ -15,7 +15,7 @@ test "the badge waits for Start, and then goes 20 steps a second along its diago
 }
 
 test "a tap is one notch, a held key goes all the way, and the shape stays" {
-  tab = open_tab("/#play")
+  tab = open_muted("/#play")
   tab.press("up")
   wait(300ms)
   expect badge_size(tab) == (10.0, 14.0)
@@ -27,7 +27,7 @@ test "a tap is one notch, a held key goes all the way, and the shape stays" {
 }
 
 test "holding the right arrow takes the first screen's corner in three bounces" {
-  tab = open_tab("/#play")
+  tab = open_muted("/#play")
   tab.key_down("right")
   wait(8s)
   expect badge_center(tab) == (86.0, 58.0)
@@ -35,7 +35,7 @@ test "holding the right arrow takes the first screen's corner in three bounces" 
 }
 
 test "Pause stops the badge, and Restart puts it back" {
-  tab = open_tab("/#play")
+  tab = open_muted("/#play")
   tab.press("right")
   wait(2s)
   tab.click("Pause")
@@ -49,7 +49,7 @@ test "Pause stops the badge, and Restart puts it back" {
 }
 
 test "leaving the window pauses the game and lets go of the keys" {
-  tab = open_tab("/#play")
+  tab = open_muted("/#play")
   tab.key_down("right")
   wait(100ms)
   tab.hide()
@@ -60,7 +60,7 @@ test "leaving the window pauses the game and lets go of the keys" {
 }
 
 test "the whole path stays on the screen, a thread for each leg" {
-  tab = open_tab("/#play")
+  tab = open_muted("/#play")
   tab.key_down("right")
   wait(8s)
   legs = ["M46 58L70 34", "M10 22L46 58", "M10 22L30 2", "M30 2L86 58"]
@@ -71,7 +71,7 @@ test "the whole path stays on the screen, a thread for each leg" {
 }
 
 test "the guide shows the next three walls, and turns gold when the last is a corner" {
-  tab = open_tab("/#play")
+  tab = open_muted("/#play")
   expect tab.attribute(css(".dots"), "points") == "10,6 6,10 50,54 70,34"
   tab.key_down("right")
   wait(1s)
@@ -82,7 +82,7 @@ test "the guide shows the next three walls, and turns gold when the last is a co
 }
 
 test "a click on a pad is one notch, and so is Enter" {
-  tab = open_tab("/#play")
+  tab = open_muted("/#play")
   tab.click("Wide")
   wait(500ms)
   expect badge_size(tab) == (14.0, 10.0)
@@ -93,7 +93,7 @@ test "a click on a pad is one notch, and so is Enter" {
 }
 
 test "a pad repeats while it's held, and lets go if the pointer slides off or the touch is cut short" {
-  tab = open_tab("/#play")
+  tab = open_muted("/#play")
   tab.point_at("Tall", 10.0, 10.0)
   tab.pointer_down()
   wait(300ms)
@@ -109,7 +109,7 @@ test "a pad repeats while it's held, and lets go if the pointer slides off or th
 }
 
 test "a corner is scored, and opens the next screen" {
-  tab = open_tab("/#play")
+  tab = open_muted("/#play")
   expect not tab.is_visible("Next screen")
   win_first_screen(tab)
   expect tab.texts(css(".verdict")) == ["Perfect corner! Bottom right, after 3 bounces."]
@@ -120,7 +120,7 @@ test "a corner is scored, and opens the next screen" {
 }
 
 test "a key that's still held from one screen doesn't start the next" {
-  tab = open_tab("/#play")
+  tab = open_muted("/#play")
   tab.key_down("right")
   wait(8s)
   tab.click("Next screen")
@@ -130,7 +130,7 @@ test "a key that's still held from one screen doesn't start the next" {
 }
 
 test "the pattern is saved as a picture that stands alone" {
-  tab = open_tab("/#play")
+  tab = open_muted("/#play")
   tab.set_frame_rate(4)
   win_first_screen(tab)
   tab.click("Save pattern")
@@ -142,10 +142,30 @@ test "the pattern is saved as a picture that stands alone" {
 
 test "after ten minutes without a corner the screen sleeps, and nothing opens" {
   set_time_limit(120s)
-  tab = open_tab("/#play")
+  tab = open_muted("/#play")
   tab.set_frame_rate(4)
   tab.click("Start")
   wait(602s)
   expect tab.texts(css(".verdict h2")) == ["The screen went to sleep"]
   expect not tab.is_visible("Next screen") and tab.is_focused("Play again")
+}
+
+test "a near miss says how near, and then fades" {
+  tab = open_muted("/#play")
+  tab.click("Start")
+  wait(3300ms)
+  expect tab.texts(css(".near-miss")) == ["Missed by 4"]
+  wait(1500ms)
+  expect tab.count(css(".near-miss")) == 0
+}
+
+test "a game plays through with the sound on, and turning it off is remembered" {
+  tab = open_tab("/#play")
+  tab.set_frame_rate(4)
+  expect tab.attribute("Sound", "aria-pressed") == "true"
+  win_first_screen(tab)
+  expect tab.is_visible("Perfect corner!")
+  tab.click("Sound")
+  tab.reload()
+  expect tab.attribute("Sound", "aria-pressed") == "false"
 }

@@ -1,5 +1,5 @@
 // What the page tests share.
-import test_tabs { BrowserTab, css, wait }
+import test_tabs { BrowserTab, css, open_blank_tab, wait }
 import ./rules/badge { Push }
 
 pub fn number_in(tab: BrowserTab, selector: Str, attribute: Str) -> F64 {
@@ -40,4 +40,12 @@ pub fn tap_out(tab: BrowserTab, run: [Push]) {
   }
 
   wait(100ms)
+}
+
+// Sound would move a test from the simulated browser to Chromium, which is far slower.
+pub fn open_muted(address: Str, browser: Str = "tab") -> BrowserTab {
+  tab = open_blank_tab(browser: browser)
+  tab.store(:local, "hit-the-corner-muted", "true")
+  tab.visit(address)
+  tab
 }

@@ -7,8 +7,11 @@ import ../rules/desktop { Desktop }
 import ../rules/game { Game }
 import ../rules/pacer { Pacer }
 import ../rules/progress
+import ../rules/sparks { sparks_of }
+import ./effects
 import ./library
 import ./place
+import ./sound
 
 pub type Phase = ready | running | paused | over
 
@@ -44,6 +47,7 @@ pub fn restart() {
   @game = new_game(@level.course.desktop)
   @phase = :ready
   @demo = none
+  effects.clear()
   @controls = Controls()
   @pacer = Pacer()
 }
@@ -97,7 +101,12 @@ task fly {
 fn tick() {
   if @game.is_over() { return }
   push = if @demo is some(run) { run[@game.run.size] } else { @controls.next_push() }
-  _ = @game.tick(push)
+  windows = @game.flight.windows
+  match @game.tick(push) {
+    :nothing => {}
+    :bounce => for spark in sparks_of(@game, windows) { effects.show(spark) }
+    :corner(_) => sound.fanfare()
+  }
 }
 
 fn finish() {

@@ -1,17 +1,17 @@
-import test_tabs { css, open_tab, wait }
-import ../helpers { badge_center, win_first_screen }
+import test_tabs { css, wait }
+import ../helpers { open_muted, badge_center, win_first_screen }
 
 with test_tabs
 
 test "at first only one screen is open" {
-  tab = open_tab("/#screens")
+  tab = open_muted("/#screens")
   expect tab.texts(css(".marquee")) == ["0 of 12 corners hit Your quilt 0 of 36 stars"]
   expect tab.is_enabled("Play Fresh Install") and tab.count(css(".patch:disabled")) == 11
   expect tab.texts(css(".quilt li p"))[..2] == ["Par 6", "Opens after screen 1"]
 }
 
 test "a corner is remembered, with its score and its pattern, and play goes on from there" {
-  tab = open_tab("/#play")
+  tab = open_muted("/#play")
   win_first_screen(tab)
   tab.reload()
   expect tab.texts(css("h1")) == ["Note to Self"]
@@ -24,7 +24,7 @@ test "a corner is remembered, with its score and its pattern, and play goes on f
 }
 
 test "looking at the quilt pauses the game, and the arrows don't stretch it there" {
-  tab = open_tab("/#play")
+  tab = open_muted("/#play")
   tab.click("Start")
   wait(1s)
   left_at = badge_center(tab)
@@ -36,13 +36,13 @@ test "looking at the quilt pauses the game, and the arrows don't stretch it ther
 }
 
 test "a corner in one tab opens the next screen in another" {
-  other = open_tab("/#screens")
-  win_first_screen(open_tab("/#play"))
+  other = open_muted("/#screens")
+  win_first_screen(open_muted("/#play"))
   expect other.is_enabled("Play Note to Self")
 }
 
 test "play goes on when nothing can be saved" {
-  tab = open_tab("/#play")
+  tab = open_muted("/#play")
   tab.set_storage_full(true)
   win_first_screen(tab)
   tab.click("Next screen")

@@ -18,3 +18,4 @@ nav a:hover, nav a[aria-current] { background: #ffffff17; color: #fff; }
 @media (max-width: 26rem) {
   nav a :global(svg) { display: none; }
 }
+header button[aria-pressed] { background: none; color: #c3bddd; }

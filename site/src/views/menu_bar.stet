@@ -1,5 +1,6 @@
 import icons { Icon }
 import ../state/place { Place }
+import ../state/sound
 
 pub view MenuBar() {
   <header>
@@ -10,6 +11,14 @@ pub view MenuBar() {
       <Link to={:play}><Icon name={icons.monitor}/>"Play"</Link>
       <Link to={:screens}><Icon name={icons.layout_grid}/>"Screens"</Link>
     </nav>
+    <button
+      class="ghost icon"
+      aria-label="Sound"
+      aria-pressed={not sound.is_muted}
+      on.click={sound.toggle()}
+    >
+      <Icon name={if sound.is_muted { icons.volume_x } else { icons.volume_2 }}/>
+    </button>
   </header>
 }
 

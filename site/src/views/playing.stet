@@ -3,6 +3,7 @@ import ../rules/catalog { levels }
 import ../rules/dye { Dye }
 import ../state/play
 import ./ending { Ending }
+import ./fading { Fading }
 import ./guide { Guide }
 import ./monitor { Marquee, Monitor }
 import ./pads { Pads }
@@ -30,6 +31,7 @@ pub view Playing() {
           dye={Dye.after(play.game.bounces)}
           progress={play.pacer.progress}
         />
+        <Fading/>
       </Screen>
       match play.phase {
         :over => <Ending/>

@@ -1,11 +1,11 @@
-import test_tabs { css, open_tab, wait }
-import ../helpers { badge_center, badge_size, tap_out }
+import test_tabs { css, wait }
+import ../helpers { open_muted, badge_center, badge_size, tap_out }
 
 with test_tabs
 
 test "all twelve screens can be played through from the keyboard" {
   set_time_limit(120s)
-  tab = open_tab("/#play")
+  tab = open_muted("/#play")
   for i, bounces in [3, 5, 4, 6, 8, 9, 9, 8, 13, 15, 11, 35] {
     if i > 0 { tab.click("Next screen") }
     tap_out(tab, levels[i].course.solution.run)
@@ -18,7 +18,7 @@ test "all twelve screens can be played through from the keyboard" {
 }
 
 test "the recorded run ignores the keys, reaches its corner, and earns nothing" {
-  tab = open_tab("/#play")
+  tab = open_muted("/#play")
   tab.click("Show me")
   tab.key_down("up")
   wait(8s)
@@ -31,7 +31,7 @@ test "the recorded run ignores the keys, reaches its corner, and earns nothing" 
 }
 
 test "My turn stops the recorded run and hands the badge back" {
-  tab = open_tab("/#play")
+  tab = open_muted("/#play")
   tab.click("Show me")
   wait(2s)
   tab.click("My turn")
@@ -41,7 +41,7 @@ test "My turn stops the recorded run and hands the badge back" {
 }
 
 test "Space pauses after a click on Restart, and doesn't restart again" {
-  tab = open_tab("/#play")
+  tab = open_muted("/#play")
   tab.click("Restart")
   tab.press("right")
   wait(2s)
