@@ -1,11 +1,19 @@
 import site
+import widgets/toasts
 import ./state/keys
 import ./state/place
+import ./state/sharing
 import ./views/gallery { Gallery }
 import ./views/menu_bar { MenuBar }
 import ./views/playing { Playing }
 
 const config = site.Config { base: "./" }
+
+task open_links {
+  restart on place.linked_course
+
+  if place.linked_course is some(code) { sharing.follow_link(code) }
+}
 
 view Page() {
   <div class="page dark" on.keydown={keys.key_down(event)} on.keyup={keys.key_up(event)}>
@@ -14,5 +22,6 @@ view Page() {
       :play => <Playing/>
       :screens => <Gallery/>
     }
+    <toasts.ToastList/>
   </div>
 }

@@ -15,6 +15,7 @@ pub table App | title: Str {
 
 pub const max_windows = 16
 pub const min_window_side = 8
+pub const max_name_length = 30
 
 pub type Frame = Rect
   where it.is_on_screen()

@@ -4,8 +4,11 @@ import router
 
 pub type Place = play | screens
 
+// A course's link has the whole course in it.
+pub live linked_course = router.fragment().strip_prefix("course-").map(code => Text(code))
+
 pub live current = Place.from_name(router.fragment()) else Place.play
 
 pub fn go(to: Place) {
-  if @current != to { router.push("#{to.name}") }
+  if router.fragment() != to.name { router.push("#{to.name}") }
 }

@@ -1,6 +1,5 @@
 // The game that's on the screen, and the loop that drives it.
 import ../rules/badge { Push }
-import ../rules/catalog { levels }
 import ../rules/controls { Controls }
 import ../rules/course { Course }
 import ../rules/desktop { Desktop }
@@ -8,6 +7,7 @@ import ../rules/game { Game }
 import ../rules/pacer { Pacer }
 import ../rules/progress
 import ../rules/sparks { sparks_of }
+import ../rules/stage { Stage }
 import ./effects
 import ./library
 import ./place
@@ -15,9 +15,8 @@ import ./sound
 
 pub type Phase = ready | running | paused | over
 
-pub var level_index = progress.first_unsolved(library.bests)
-pub live level = levels[@level_index]
-pub var game = new_game(@level.course.desktop)
+pub var stage = Stage.level(progress.first_unsolved(library.bests))
+pub var game = new_game(@stage.desktop())
 pub var phase = Phase.ready
 pub var controls = Controls()
 pub var pacer = Pacer()
@@ -28,7 +27,7 @@ pub live is_watching = @demo is not none
 
 // The player's own solution, once they've hit a corner. One that they only watched doesn't count.
 pub live solved = if @game.is_won() and not @is_watching {
-  Course.solved_by(@level.course.desktop, @game.run)
+  Course.solved_by(@stage.desktop(), @game.run)
 } else {
   none
 }
@@ -37,14 +36,18 @@ fn new_game(desktop: Desktop) -> Game {
   Game.start(desktop) else panic("only a desktop with room for the badge is played")
 }
 
-pub fn open_level(index: Int) {
-  @level_index = index
+pub fn load(to_play: Stage) {
+  @stage = to_play
   restart()
+}
+
+pub fn open(to_play: Stage) {
+  load(to_play)
   place.go(:play)
 }
 
 pub fn restart() {
-  @game = new_game(@level.course.desktop)
+  @game = new_game(@stage.desktop())
   @phase = :ready
   @demo = none
   effects.clear()
@@ -53,8 +56,9 @@ pub fn restart() {
 }
 
 pub fn watch() {
+  course = @stage.course() else return
   restart()
-  @demo = @level.course.solution.run
+  @demo = course.solution.run
   resume()
 }
 
@@ -110,7 +114,7 @@ fn tick() {
 }
 
 fn finish() {
-  if @solved is some(solved) { library.record(solved) }
+  if @stage is :level(_) and @solved is some(solved) { library.record(solved) }
   @phase = :over
   @controls = Controls()
   @pacer = Pacer()

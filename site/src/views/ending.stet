@@ -31,13 +31,13 @@ view Verdict() {
     <p>"The recorded run takes {@bounces}. Now it's your turn."</p>
   } else if play.game.corner is some(corner) {
     <h2>
-      if play.level_index == levels.size - 1 {
+      if play.stage == :level(levels.size - 1) {
         "That was the last corner!"
       } else {
         "Perfect corner!"
       }
     </h2>
-    <Stars earned={play.level.course.stars_for(play.game.bounces)}/>
+    if play.stage.course() is some(course) { <Stars earned={course.stars_for(play.game.bounces)}/> }
     <p>"{corner.label}, after {@bounces}."</p>
   } else {
     <h2>"The screen went to sleep"</h2>

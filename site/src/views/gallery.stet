@@ -33,7 +33,7 @@ view Patch(index: Int) {
       class="plain patch"
       aria-label="Play {@course.desktop.name}"
       disabled={not @is_unlocked}
-      on.click={play.open_level(index)}
+      on.click={play.open(:level(index))}
     >
       if library.bests[index] is some(best) {
         <Cloth game={best.solution} number={index + 1} aria-hidden="true"/>

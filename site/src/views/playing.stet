@@ -1,5 +1,4 @@
 // The screen on which a game is played.
-import ../rules/catalog { levels }
 import ../rules/dye { Dye }
 import ../state/play
 import ./ending { Ending }
@@ -12,13 +11,13 @@ import ./threads { Weave }
 import ./transport { Transport }
 
 pub view Playing() {
-  live desktop = play.level.course.desktop
+  live desktop = play.stage.desktop()
 
   <main class="console">
-    <Marquee eyebrow="Screen {play.level_index + 1} of {levels.size}" title={@desktop.name}>
+    <Marquee eyebrow={play.stage.label()} title={@desktop.name}>
       <dl class="score">
         <div><dt>"Bounces"</dt><dd id="bounces">{play.game.bounces}</dd></div>
-        <div><dt>"Par"</dt><dd id="par">{play.level.course.par()}</dd></div>
+        if play.stage.course() is some(course) { <div><dt>"Par"</dt><dd>{course.par()}</dd></div> }
       </dl>
     </Marquee>
     <Monitor>
@@ -44,6 +43,6 @@ pub view Playing() {
         <Transport/>
       }
     </Monitor>
-    <p class="hint">{play.level.hint}</p>
+    <p class="hint">{play.stage.hint()}</p>
   </main>
 }

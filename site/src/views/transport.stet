@@ -1,7 +1,9 @@
 // The buttons that start and stop a game, and that lead on from it.
 import icons { Icon }
-import ../rules/catalog { levels }
+import ../rules/course { Course }
+import ../state/place
 import ../state/play
+import ../state/sharing
 import ./cloth
 
 pub view Transport() {
@@ -54,17 +56,31 @@ view AfterWatching() {
 }
 
 view AfterPlay() {
-  live has_next = play.game.is_won() and play.level_index + 1 < levels.size
-
-  <button class="key" on.click={cloth.download("cloth", play.level.course.desktop.name)}>
+  <button class="key" on.click={cloth.download("cloth", play.stage.desktop().name)}>
     <Icon name={icons.download}/>"Save pattern"
   </button>
-  <button class="key" class.go={not @has_next} autofocus={not @has_next} on.click={play.restart()}>
+  <button
+    class="key"
+    class.go={play.solved is none}
+    autofocus={play.solved is none}
+    on.click={play.restart()}
+  >
     <Icon name={icons.rotate_ccw}/>"Play again"
   </button>
-  if @has_next {
-    <button class="key go" autofocus on.click={play.open_level(play.level_index + 1)}>
+  if play.solved is some(solved) { <Onward solved={solved}/> }
+}
+
+// Where a corner leads.
+view Onward(solved: Course) {
+  if play.stage.next() is some(next) {
+    <button class="key go" autofocus on.click={play.open(next)}>
       "Next screen"<Icon name={icons.arrow_right}/>
     </button>
+  } else if play.stage is :custom(course) {
+    <button class="key go" autofocus on.click={sharing.copy_link(course)}>
+      <Icon name={icons.link}/>"Copy link"
+    </button>
+  } else {
+    <button class="key go" autofocus on.click={place.go(:screens)}>"See your quilt"</button>
   }
 }

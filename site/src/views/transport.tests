@@ -1,4 +1,5 @@
 import test_tabs { css, wait }
+import ../rules/catalog { levels }
 import ../helpers { open_muted, badge_center, badge_size, tap_out }
 
 with test_tabs
@@ -13,7 +14,7 @@ test "all twelve screens can be played through from the keyboard" {
   }
 
   expect tab.texts(css(".verdict h2")) == ["That was the last corner!"]
-  tab.click("Screens")
+  tab.click("See your quilt")
   expect tab.texts(css(".marquee")) == ["12 of 12 corners hit Your quilt 36 of 36 stars"]
 }
 

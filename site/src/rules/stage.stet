@@ -1,0 +1,38 @@
+import ./catalog { levels }
+import ./course { Course }
+import ./desktop { Desktop }
+
+// What's being played: one of the twelve screens, or a course from somewhere else.
+pub type Stage = level(Int) | custom(Course)
+
+pub fn Stage.course(self) -> Course? {
+  match self {
+    :level(index) => levels[index].course
+    :custom(course) => course
+  }
+}
+
+pub fn Stage.desktop(self) -> Desktop {
+  match self {
+    :level(index) => levels[index].course.desktop
+    :custom(course) => course.desktop
+  }
+}
+
+pub fn Stage.next(self) -> Stage? {
+  if self is :level(index) and index + 1 < levels.size { :level(index + 1) } else { none }
+}
+
+pub fn Stage.label(self) -> Text {
+  match self {
+    :level(index) => "Screen {index + 1} of {levels.size}"
+    :custom(_) => "Custom course"
+  }
+}
+
+pub fn Stage.hint(self) -> Text {
+  match self {
+    :level(index) => levels[index].hint
+    :custom(_) => "This desktop came with a recorded run that solves it, so it can be done."
+  }
+}

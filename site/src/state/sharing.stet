@@ -1,0 +1,29 @@
+// Links to courses, going out and coming in.
+import browser
+import router
+import widgets/toasts
+import ../rules/course { Course }
+import ../rules/course_text
+import ./play
+
+pub action copy_link(course: Course) {
+  skip if running
+
+  (page, _) = window.location.href.cut('#')
+  code = course_text.write(course)
+  if await Clipboard.write("{page}#course-{code}") {
+    toasts.show("Link copied.", kind: :success)
+  } else {
+    router.push("#course-{code}")
+    toasts.show("This browser wouldn't copy the link, so it's in the address bar.")
+  }
+}
+
+pub fn follow_link(code: Str) {
+  if course_text.read(code) is some(course) {
+    if play.stage != :custom(course) { play.load(:custom(course)) }
+  } else {
+    toasts.show("That link is incomplete, or its run doesn't solve its desktop.", kind: :error)
+    router.replace("#screens")
+  }
+}

@@ -1,0 +1,26 @@
+import test_tabs { css, wait }
+import ../helpers { open_muted }
+
+with test_tabs
+
+// This is named after the first screen, and one tap of the right arrow solves it.
+const link =
+  "/#course-467265736820496e7374616c6c.up_left-18-16-4.notes-40-10-60-30~pop_up-70-40-90-50.w10"
+
+test "a link opens its course, which can be won and passed on, and isn't taken for a screen" {
+  tab = open_muted(link)
+  expect tab.texts(css(".marquee")) == ["Custom course Fresh Install Bounces 0 Par 2"]
+  expect tab.count(css(".window")) == 2
+  tab.press("right")
+  wait(1s)
+  tab.click("Copy link")
+  expect tab.copied()?.ends_with(link) == true
+  tab.click("Screens")
+  expect tab.is_disabled("Play Note to Self")
+}
+
+test "a link whose run misses is refused" {
+  tab = open_muted(link.replace(".w10", ".t10"))
+  expect tab.is_visible("That link is incomplete, or its run doesn't solve its desktop.")
+  expect tab.address() == "/#screens"
+}
