@@ -1,0 +1,46 @@
+type Change = move(u8, i8, i8) | resize(u8, i8, i8) | move_badge(i8, i8) | add(App) | turn
+
+test "whatever is done to a draft, it stays on the screen and the badge stays on even lines" (
+  changes: List<Change>,
+) {
+  var draft = first_draft()
+  for change in changes {
+    match change {
+      :move(which, dx, dy) => move(edit draft, :window(Int(which) % draft.windows.size), dx, dy)
+      :resize(which, dx, dy) => resize(edit draft, Int(which) % draft.windows.size, dx, dy)
+      :move_badge(dx, dy) => move(edit draft, :badge, dx, dy)
+      :add(app) => add(edit draft, app)
+      :turn => turn_badge(edit draft)
+    }
+
+    expect draft.start.outline().is_on_screen()
+      and draft.start.x % 2 == 0
+      and draft.start.y % 2 == 0
+    expect draft.windows.all(it => it.frame.is_on_screen() and it.frame.width() >= 8)
+  }
+}
+
+test "a window keeps its size against the edge, and doesn't shrink away" {
+  var draft = first_draft()
+  move(edit draft, :window(1), 500, -3)
+  expect draft.windows[1] == window(:paint, 70, 19, 26, 18)
+  resize(edit draft, 1, -500, 500)
+  expect draft.windows[1] == window(:paint, 70, 19, 8, 41)
+}
+
+test "a new window avoids the others, and the seventeenth isn't added" {
+  var draft = first_draft()
+  add(edit draft, :music)
+  expect draft.windows[2] == window(:music, 26, 6, 20, 12)
+  for _ in 0..20 { add(edit draft, :files) }
+  expect draft.windows.size == 16
+}
+
+test "a draft's problem is named" {
+  draft = first_draft()
+  expect problem(draft) is none
+  expect problem(Desktop { ..draft, name: " " }) == :unnamed
+  expect problem(Desktop { ..draft, windows: [window(:notes, 22, 30, 10, 10)] }) == :no_room
+  bars = [window(:notes, 0, 0, 96, 8), window(:files, 0, 52, 96, 8)]
+  expect problem(Desktop { ..draft, windows: bars }) == :no_corner
+}
