@@ -3,6 +3,7 @@ import widgets/toasts
 import ./state/keys
 import ./state/place
 import ./state/sharing
+import ./views/editor { Editor }
 import ./views/gallery { Gallery }
 import ./views/menu_bar { MenuBar }
 import ./views/playing { Playing }
@@ -21,6 +22,7 @@ view Page() {
     match place.current {
       :play => <Playing/>
       :screens => <Gallery/>
+      :make => <Editor/>
     }
     <toasts.ToastList/>
   </div>

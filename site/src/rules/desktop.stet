@@ -1,4 +1,5 @@
 // A desktop is a screen with windows on it, and a place for the badge to start from.
+import json { Json }
 import ./badge { Badge, max_stretch }
 import ./geometry { Corner, Rect }
 
@@ -25,6 +26,7 @@ pub type Frame = Rect
 pub data AppWindow { app: App, frame: Frame }
 pub type Windows = List<AppWindow> where it.size <= max_windows
 pub data Desktop { name: Text, start: Badge, windows: Windows }
+pub Desktop is Json
 
 pub fn window(app: App, left: Int, top: Int, width: Int, height: Int) -> AppWindow {
   AppWindow { app, frame: Rect { left, top, right: left + width, bottom: top + height } }

@@ -2,7 +2,7 @@
 // static host.
 import router
 
-pub type Place = play | screens
+pub type Place = play | screens | make
 
 // A course's link has the whole course in it.
 pub live linked_course = router.fragment().strip_prefix("course-").map(code => Text(code))

@@ -10,6 +10,7 @@ pub view MenuBar() {
     <nav>
       <Link to={:play}><Icon name={icons.monitor}/>"Play"</Link>
       <Link to={:screens}><Icon name={icons.layout_grid}/>"Screens"</Link>
+      <Link to={:make}><Icon name={icons.pencil_ruler}/>"Make"</Link>
     </nav>
     <button
       class="ghost icon"

@@ -1,0 +1,70 @@
+// The screen on which a course is made.
+import icons { Icon }
+import widgets/menus
+import ../rules/desktop { App, max_name_length, max_windows }
+import ../rules/drafting
+import ../state/draft
+import ./drawing_board { DrawingBoard }
+import ./monitor { Marquee, Monitor }
+
+pub view Editor() {
+  <main class="console">
+    <Marquee eyebrow="Course editor" title="Make a mess">
+      <input
+        aria-label="Course name"
+        placeholder="Course name"
+        maxlength={max_name_length}
+        value={draft.desktop.name}
+        on.input={draft.rename(value)}
+      />
+    </Marquee>
+    <Monitor>
+      <DrawingBoard/>
+      view chin() { <Tools/> }
+    </Monitor>
+    <p class="hint" class.problem={draft.problem is not none} role="status">
+      if draft.problem is some(problem) {
+        {problem.advice}
+      } else {
+        "Drag the windows and the badge. A course can be kept once you've hit one of its corners."
+      }
+    </p>
+  </main>
+}
+
+view Tools() {
+  <div class="keys">
+    <menus.Menu class="key" disabled={draft.desktop.windows.size == max_windows}>
+      view label() { <Icon name={icons.plus}/> "Add window" }
+      for app in App.all {
+        <menus.MenuItem on.click={draft.add(app)}>{app.title}</menus.MenuItem>
+      }
+    </menus.Menu>
+    <button
+      class="key"
+      disabled={draft.selected is not some(:window(_))}
+      on.click={draft.remove_selected()}
+    >
+      <Icon name={icons.x}/>"Close window"
+    </button>
+    <button class="key" on.click={draft.change(it => drafting.turn_badge(edit it))}>
+      <Icon name={icons.rotate_cw}/>"Turn badge"
+    </button>
+    <button
+      class="key icon"
+      aria-label="Undo"
+      disabled={not draft.history.can_undo()}
+      on.click={draft.step_back()}
+    >
+      <Icon name={icons.undo_2}/>
+    </button>
+    <button
+      class="key icon"
+      aria-label="Redo"
+      disabled={not draft.history.can_redo()}
+      on.click={draft.step_forward()}
+    >
+      <Icon name={icons.redo_2}/>
+    </button>
+  </div>
+}

@@ -1,0 +1,81 @@
+import test_tabs { BrowserTab, css }
+import ../helpers { badge_center, number_in, open_muted }
+
+with test_tabs
+
+const paint = "Paint, window 2"
+
+fn paint_frame(tab: BrowserTab) -> List<F64> {
+  ["x", "y", "width", "height"].map(name => number_in(tab, ".app-paint", name))
+}
+
+// Presses at one point of the screen and moves to another, without letting go.
+fn pull(tab: BrowserTab, from: (F64, F64), to: (F64, F64)) {
+  tab.point_at(css(".screen"), from.0, from.1)
+  tab.pointer_down()
+  tab.point_at(css(".screen"), to.0, to.1)
+}
+
+test "a window is dragged and resized, and each drag is one step to undo" {
+  tab = open_muted("/#make")
+  pull(tab, (50.0, 30.0), (55.0, 20.0))
+  tab.point_at(css(".screen"), 60.0, 25.0)
+  tab.pointer_up()
+  expect paint_frame(tab) == [52.0, 17.0, 26.0, 18.0]
+  pull(tab, (78.0, 35.0), (105.0, 31.0))
+  tab.pointer_up()
+  expect paint_frame(tab) == [52.0, 17.0, 44.0, 14.0]
+  tab.click("Undo")
+  tab.click("Undo")
+  expect paint_frame(tab) == [42.0, 22.0, 26.0, 18.0] and tab.is_disabled("Undo")
+  tab.click("Redo")
+  tab.reload()
+  expect paint_frame(tab) == [52.0, 17.0, 26.0, 18.0]
+}
+
+test "a drag that's interrupted changes nothing" {
+  tab = open_muted("/#make")
+  pull(tab, (16.0, 36.0), (26.0, 46.0))
+  expect badge_center(tab) == (26.0, 46.0)
+  tab.press("escape")
+  tab.pointer_up()
+  expect badge_center(tab) == (16.0, 36.0)
+
+  tab.finger_down(css(".screen"), 50.0, 30.0)
+  tab.finger_move(css(".screen"), 60.0, 40.0)
+  expect paint_frame(tab) == [52.0, 32.0, 26.0, 18.0]
+  tab.cancel_touch()
+  expect paint_frame(tab) == [42.0, 22.0, 26.0, 18.0] and tab.is_disabled("Undo")
+}
+
+test "another tab's change in the middle of a drag isn't overwritten" {
+  tab = open_muted("/#make")
+  other = open_muted("/#make")
+  pull(tab, (50.0, 30.0), (60.0, 30.0))
+  other.focus(paint)
+  other.click("Close window")
+  tab.pointer_up()
+  expect tab.texts(css(".window")) == ["Notes"] and tab.is_disabled("Undo")
+}
+
+test "the arrow keys move a piece, and with Shift they resize a window" {
+  tab = open_muted("/#make")
+  tab.press_in(paint, "left")
+  tab.press("shift+down")
+  expect paint_frame(tab) == [41.0, 22.0, 26.0, 19.0]
+  tab.press_in("The badge", "up")
+  expect badge_center(tab) == (16.0, 34.0) and tab.is_disabled("Close window")
+}
+
+test "windows are added and closed, and Undo leaves the name alone" {
+  tab = open_muted("/#make")
+  tab.click("Add window")
+  tab.click(css("[role=menuitem]", text: "Music"))
+  expect tab.texts(css(".window")) == ["Notes", "Paint", "Music"]
+  tab.focus(paint)
+  tab.click("Close window")
+  expect tab.texts(css(".window")) == ["Notes", "Music"]
+  tab.type("Course name", "Tidy")
+  tab.click("Undo")
+  expect tab.count(css(".window")) == 3 and tab.value("Course name") == "Tidy"
+}
