@@ -1,5 +1,6 @@
 import site
 import widgets/toasts
+import widgets/tooltips
 import ./state/keys
 import ./state/place
 import ./state/sharing
@@ -25,5 +26,6 @@ view Page() {
       :make => <Editor/>
     }
     <toasts.ToastList/>
+    <tooltips.Tooltips/>
   </div>
 }

@@ -2,13 +2,15 @@ import ./catalog { levels }
 import ./course { Course }
 import ./desktop { Desktop }
 
-// What's being played: one of the twelve screens, or a course from somewhere else.
-pub type Stage = level(Int) | custom(Course)
+// What's being played: one of the twelve screens, a course from somewhere else, or a draft that
+// nobody has solved yet.
+pub type Stage = level(Int) | custom(Course) | trial(Desktop)
 
 pub fn Stage.course(self) -> Course? {
   match self {
     :level(index) => levels[index].course
     :custom(course) => course
+    :trial(_) => none
   }
 }
 
@@ -16,6 +18,7 @@ pub fn Stage.desktop(self) -> Desktop {
   match self {
     :level(index) => levels[index].course.desktop
     :custom(course) => course.desktop
+    :trial(desktop) => desktop
   }
 }
 
@@ -27,6 +30,7 @@ pub fn Stage.label(self) -> Text {
   match self {
     :level(index) => "Screen {index + 1} of {levels.size}"
     :custom(_) => "Custom course"
+    :trial(_) => "Trial run"
   }
 }
 
@@ -34,5 +38,6 @@ pub fn Stage.hint(self) -> Text {
   match self {
     :level(index) => levels[index].hint
     :custom(_) => "This desktop came with a recorded run that solves it, so it can be done."
+    :trial(_) => "Hit a corner, and you can keep this course. Your run sets its par."
   }
 }

@@ -57,3 +57,9 @@ fn restore(restored: Desktop) {
   @selected = none
   @saved.set(Desktop { ..restored, name: @desktop.name })
 }
+
+// The draft that this replaces is one Undo away.
+pub fn start_from(other: Desktop) {
+  @selected = none
+  change(it => it = other)
+}

@@ -2,16 +2,29 @@
 import json { Json }
 import storage
 import ../rules/course { Course }
+import ../rules/course_text
 import ../rules/progress
 
-data Saved { best_runs: Map<Text, Text> = Map() }
+// Courses are saved as the text of their links, and each is replayed again when it's read.
+data Saved { best_runs: Map<Text, Text> = Map(), courses: List<Text> = [] }
 Saved is Json
 
 live saved = storage.slot("hit-the-corner", Saved {})
 live best_runs = @saved.value.best_runs
+live course_texts = @saved.value.courses
 
 pub live bests = progress.bests(@best_runs)
+pub live courses = @course_texts.filter_map(text => course_text.read(text))
 
 pub fn record(solved: Course) {
   @saved.change(it => progress.record(edit it.best_runs, solved))
+}
+
+pub fn keep(course: Course) {
+  text = course_text.write(course)
+  @saved.change(it => if not it.courses.has(text) { it.courses.push(text) })
+}
+
+pub fn discard(course: Course) {
+  @saved.change(it => it.courses.retain(text => course_text.read(text) != course))
 }

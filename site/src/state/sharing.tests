@@ -13,6 +13,7 @@ test "a link opens its course, which can be won and passed on, and isn't taken f
   expect tab.count(css(".window")) == 2
   tab.press("right")
   wait(1s)
+  tab.click("Keep course")
   tab.click("Copy link")
   expect tab.copied()?.ends_with(link) == true
   tab.click("Screens")

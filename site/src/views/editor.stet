@@ -4,6 +4,7 @@ import widgets/menus
 import ../rules/desktop { App, max_name_length, max_windows }
 import ../rules/drafting
 import ../state/draft
+import ../state/play
 import ./drawing_board { DrawingBoard }
 import ./monitor { Marquee, Monitor }
 
@@ -20,7 +21,16 @@ pub view Editor() {
     </Marquee>
     <Monitor>
       <DrawingBoard/>
-      view chin() { <Tools/> }
+      view chin() {
+        <Tools/>
+        <button
+          class="key go"
+          disabled={draft.problem is not none}
+          on.click={play.open(:trial(draft.desktop))}
+        >
+          <Icon name={icons.play}/>"Solve it"
+        </button>
+      }
     </Monitor>
     <p class="hint" class.problem={draft.problem is not none} role="status">
       if draft.problem is some(problem) {

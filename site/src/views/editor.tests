@@ -1,4 +1,4 @@
-import test_tabs { BrowserTab, css }
+import test_tabs { BrowserTab, css, wait }
 import ../helpers { badge_center, number_in, open_muted }
 
 with test_tabs
@@ -78,4 +78,86 @@ test "windows are added and closed, and Undo leaves the name alone" {
   tab.type("Course name", "Tidy")
   tab.click("Undo")
   expect tab.count(css(".window")) == 3 and tab.value("Course name") == "Tidy"
+}
+
+// From here, the badge goes straight into the bottom left corner.
+fn aim_at_corner(tab: BrowserTab) {
+  tab.click("Turn badge")
+  tab.focus("The badge")
+  for _ in 0..4 { tab.press("down") }
+}
+
+fn make_and_keep(tab: BrowserTab, name: Str) {
+  tab.type("Course name", name)
+  tab.click("Solve it")
+  tab.click("Start")
+  wait(1s)
+  tab.click("Keep course")
+}
+
+test "a draft can't be tried until it's fit to play, and the page says why" {
+  tab = open_muted("/#make")
+  tab.type("Course name", "")
+  expect tab.is_visible("Give the course a name.") and tab.is_disabled("Solve it")
+  tab.type("Course name", "Crash")
+  expect tab.is_enabled("Solve it")
+  tab.focus("The badge")
+  for _ in 0..10 { tab.press("right") }
+  expect tab.has_text(css(".problem"), "no room") and tab.is_disabled("Solve it")
+}
+
+test "a course is kept only after it's solved, and a change has to be solved again" {
+  tab = open_muted("/#make")
+  tab.click("Solve it")
+  tab.click("Start")
+  wait(1s)
+  expect not tab.is_visible("Keep course") and not tab.is_visible("Show me")
+  tab.click("Edit")
+  aim_at_corner(tab)
+  make_and_keep(tab, "Sitter")
+  tab.click("Make")
+  tab.press_in("The badge", "up")
+  tab.click("Solve it")
+  expect not tab.is_visible("Keep course") and not tab.is_visible("Copy link")
+  tab.visit("/#screens")
+  expect tab.texts(css(".shelf li")) == ["Notes Paint Sitter Par 2"]
+  expect number_in(tab, ".shelf .logo", "y") == 38.0
+}
+
+test "a kept course opens in a friend's browser, where its run can be watched" {
+  tab = open_muted("/#make")
+  aim_at_corner(tab)
+  make_and_keep(tab, "Für <dich> #1")
+  tab.click("Copy link")
+  (_, some(fragment)) = (tab.copied() else "").cut('#') else panic("no link was copied")
+  friend = open_muted("/#{fragment}", browser: "friend")
+  expect friend.texts(css("h1")) == ["Für <dich> #1"]
+  friend.click("Show me")
+  wait(1s)
+  expect badge_center(friend) == (6.0, 54.0)
+}
+
+test "a course can be deleted and brought back, and two tabs don't lose each other's" {
+  tab = open_muted("/#make")
+  other = open_muted("/#make")
+  aim_at_corner(tab)
+  make_and_keep(tab, "One")
+  make_and_keep(other, "Two")
+  tab.click("Screens")
+  tab.click("Delete One")
+  expect tab.texts(css(".shelf h2")) == ["Two"]
+  tab.click("Undo")
+  expect tab.texts(css(".shelf h2")) == ["Two", "One"]
+  tab.click("Edit a copy of One")
+  expect tab.value("Course name") == "One"
+}
+
+test "a saved course whose run doesn't solve it isn't listed" {
+  tab = open_muted("/#screens")
+  tab.store(
+    :local,
+    "hit-the-corner",
+    `{"courses":["41.up_left-18-16-4..t10","42.up_left-18-16-4..w10"]}`,
+  )
+  expect tab.texts(css(".shelf h2")) == ["B"]
 }

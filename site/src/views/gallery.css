@@ -31,3 +31,9 @@ li { min-width: 0; margin: 0; }
 li h2 { margin: 0.45rem 0 0; font-size: 0.98rem; overflow-wrap: anywhere; }
 li p { display: flex; align-items: center; justify-content: space-between; margin: 0; color: #a9a3c7; }
 .ordinal { color: var(--gold); }
+
+section { display: grid; gap: 0.9rem; margin-top: 1rem; padding-top: 1.4rem; border-top: 1px solid #ffffff1f; outline: none; }
+section header { display: flex; flex-wrap: wrap; align-items: center; gap: 0.5rem; padding: 0 0.4rem; }
+section header h2 { margin: 0 auto 0 0; }
+.nothing { margin: 0 0.4rem; color: #a9a3c7; }
+.actions { display: flex; }

@@ -1,11 +1,17 @@
-// The twelve screens. Each one that's solved shows the cloth of its best run, so they add up to a
-// quilt.
+// The twelve screens, and the player's own courses. Each screen that's solved shows the cloth of
+// its best run, so they add up to a quilt.
 import icons { Icon }
+import widgets/toasts
 import ../rules/catalog { levels }
+import ../rules/course { Course }
+import ../rules/course_text
 import ../rules/desktop { Desktop }
 import ../rules/progress
+import ../state/draft
 import ../state/library
+import ../state/place
 import ../state/play
+import ../state/sharing
 import ./cloth { Cloth }
 import ./monitor { Marquee }
 import ./screen { Logo, Scenery, Screen }
@@ -21,7 +27,75 @@ pub view Gallery() {
     <ul class="quilt">
       for index in 0..levels.size { <Patch index={index}/> }
     </ul>
+    <Shelf/>
   </main>
+}
+
+view Shelf() {
+  <section tabindex="-1">
+    <header>
+      <h2>"Your own courses"</h2>
+      <a class="button" href="#make"><Icon name={icons.plus}/>"Make a course"</a>
+    </header>
+    if library.courses.is_empty() {
+      <p class="nothing">"None yet. Arrange a desktop, solve it, and send the link to a friend."</p>
+    }
+    <ul class="quilt shelf">
+      for course in library.courses key course_text.write(course) { <Kept course={course}/> }
+    </ul>
+  </section>
+}
+
+view Kept(course: Course) {
+  live name = course.desktop.name
+
+  <li>
+    <button class="plain patch" aria-label="Play {@name}" on.click={play.open(:custom(course))}>
+      <Thumbnail desktop={course.desktop}/>
+    </button>
+    <h2>{@name}</h2>
+    <p>
+      "Par {course.par()}"
+      <span class="actions">
+        <button
+          class="ghost icon small"
+          aria-label="Copy the link to {@name}"
+          data-tip="Copy link"
+          on.click={sharing.copy_link(course)}
+        >
+          <Icon name={icons.link}/>
+        </button>
+        <button
+          class="ghost icon small"
+          aria-label="Edit a copy of {@name}"
+          data-tip="Edit a copy"
+          on.click={
+            draft.start_from(course.desktop)
+            place.go(:make)
+          }
+        >
+          <Icon name={icons.pencil}/>
+        </button>
+        <button
+          class="ghost icon small"
+          aria-label="Delete {@name}"
+          data-tip="Delete"
+          on.click={discard(course)}
+        >
+          <Icon name={icons.trash_2}/>
+        </button>
+      </span>
+    </p>
+  </li>
+}
+
+action discard(course: Course) {
+  overlap if running
+
+  library.discard(course)
+  if await toasts.show_with_button("Deleted “{course.desktop.name}”.", "Undo") {
+    library.keep(course)
+  }
 }
 
 view Patch(index: Int) {

@@ -1,6 +1,8 @@
 // The buttons that start and stop a game, and that lead on from it.
 import icons { Icon }
+import widgets/toasts
 import ../rules/course { Course }
+import ../state/library
 import ../state/place
 import ../state/play
 import ../state/sharing
@@ -19,7 +21,9 @@ pub view Transport() {
 }
 
 view DuringPlay() {
-  if not play.is_watching {
+  if play.stage is :trial(_) {
+    <button class="key" on.click={place.go(:make)}><Icon name={icons.pencil_ruler}/>"Edit"</button>
+  } else if not play.is_watching {
     <button
       class="key"
       on.click={
@@ -52,7 +56,7 @@ view DuringPlay() {
 
 view AfterWatching() {
   <button class="key" on.click={play.watch()}><Icon name={icons.eye}/>"Watch again"</button>
-  <button class="key go" autofocus on.click={play.restart()}>"My turn"</button>
+  <Go on.click={play.restart()}>"My turn"</Go>
 }
 
 view AfterPlay() {
@@ -72,15 +76,30 @@ view AfterPlay() {
 
 // Where a corner leads.
 view Onward(solved: Course) {
-  if play.stage.next() is some(next) {
-    <button class="key go" autofocus on.click={play.open(next)}>
+  match play.stage {
+    :level(_) if play.stage.next() is some(next) => <Go on.click={play.open(next)}>
       "Next screen"<Icon name={icons.arrow_right}/>
-    </button>
-  } else if play.stage is :custom(course) {
-    <button class="key go" autofocus on.click={sharing.copy_link(course)}>
-      <Icon name={icons.link}/>"Copy link"
-    </button>
-  } else {
-    <button class="key go" autofocus on.click={place.go(:screens)}>"See your quilt"</button>
+    </Go>
+    :level(_) => <Go on.click={place.go(:screens)}>"See your quilt"</Go>
+    :custom(course) => <KeepOrShare course={course}/>
+    :trial(_) => <KeepOrShare course={solved}/>
   }
 }
+
+view KeepOrShare(course: Course) {
+  if library.courses.has(course) {
+    <Go on.click={sharing.copy_link(course)}><Icon name={icons.link}/>"Copy link"</Go>
+  } else {
+    <Go on.click={keep(course)}><Icon name={icons.bookmark}/>"Keep course"</Go>
+  }
+}
+
+fn keep(course: Course) {
+  library.keep(course)
+  toasts.show(
+    "“{course.desktop.name}” is now under Screens, with a par of {course.par()}.",
+    kind: :success,
+  )
+}
+
+view Go(children: view(), ...button) {<button class="key go" autofocus ...>children()</button>}
