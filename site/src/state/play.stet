@@ -4,6 +4,7 @@ import ../rules/controls { Controls }
 import ../rules/course { Course }
 import ../rules/desktop { Desktop }
 import ../rules/game { Game }
+import ../rules/inventor
 import ../rules/pacer { Pacer }
 import ../rules/progress
 import ../rules/sparks { sparks_of }
@@ -44,6 +45,18 @@ pub fn load(to_play: Stage) {
 pub fn open(to_play: Stage) {
   load(to_play)
   place.go(:play)
+}
+
+// Each attempt gets a frame of its own, so that the page keeps drawing.
+pub action open_surprise() {
+  skip if running
+
+  asked_from = (place.current, @stage)
+  loop {
+    _ = await Window.next_frame()
+    if (place.current, @stage) != asked_from { return }
+    if inventor.invent(Random.below(1_000_000_000)) is some(course) { return open(:custom(course)) }
+  }
 }
 
 pub fn restart() {

@@ -35,10 +35,15 @@ view Shelf() {
   <section tabindex="-1">
     <header>
       <h2>"Your own courses"</h2>
+      <button disabled={play.open_surprise.running} on.click={play.open_surprise()}>
+        <Icon name={icons.dices}/>"Surprise me"
+      </button>
       <a class="button" href="#make"><Icon name={icons.plus}/>"Make a course"</a>
     </header>
     if library.courses.is_empty() {
-      <p class="nothing">"None yet. Arrange a desktop, solve it, and send the link to a friend."</p>
+      <p class="nothing">
+        "None yet. Solve a desktop of your own, or a random one, and send the link to a friend."
+      </p>
     }
     <ul class="quilt shelf">
       for course in library.courses key course_text.write(course) { <Kept course={course}/> }

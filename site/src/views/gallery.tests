@@ -1,4 +1,4 @@
-import test_tabs { css, wait }
+import test_tabs { becomes_true, css, wait }
 import ../helpers { open_muted, badge_center, win_first_screen }
 
 with test_tabs
@@ -47,4 +47,12 @@ test "play goes on when nothing can be saved" {
   win_first_screen(tab)
   tab.click("Next screen")
   expect tab.texts(css("h1")) == ["Note to Self"]
+}
+
+test "a random desktop comes with a run that reaches its corner" {
+  tab = open_muted("/#screens")
+  tab.click("Surprise me")
+  expect becomes_true(2s, () => tab.is_visible("Custom course"))
+  tab.click("Show me")
+  expect becomes_true(60s, () => tab.is_visible("That's one way to do it"))
 }

@@ -81,7 +81,17 @@ view Onward(solved: Course) {
       "Next screen"<Icon name={icons.arrow_right}/>
     </Go>
     :level(_) => <Go on.click={place.go(:screens)}>"See your quilt"</Go>
-    :custom(course) => <KeepOrShare course={course}/>
+    :custom(course) => {
+      <button
+        class="key icon"
+        aria-label="Surprise me"
+        data-tip="Play a random desktop"
+        on.click={play.open_surprise()}
+      >
+        <Icon name={icons.dices}/>
+      </button>
+      <KeepOrShare course={course}/>
+    }
     :trial(_) => <KeepOrShare course={solved}/>
   }
 }
