@@ -1,13 +1,16 @@
 import site
 import widgets/toasts
 import widgets/tooltips
+import ./state/commands
 import ./state/keys
 import ./state/place
 import ./state/sharing
 import ./views/editor { Editor }
 import ./views/gallery { Gallery }
+import ./views/help { Help }
 import ./views/menu_bar { MenuBar }
 import ./views/playing { Playing }
+import ./views/welcome { Welcome }
 
 const config = site.Config { base: "./" }
 
@@ -18,13 +21,22 @@ task open_links {
 }
 
 view Page() {
-  <div class="page dark" on.keydown={keys.key_down(event)} on.keyup={keys.key_up(event)}>
+  <div
+    class="page dark"
+    on.keydown={
+      keys.key_down(event)
+      commands.key_down(event)
+    }
+    on.keyup={keys.key_up(event)}
+  >
     <MenuBar/>
     match place.current {
+      :welcome => <Welcome/>
       :play => <Playing/>
       :screens => <Gallery/>
       :make => <Editor/>
     }
+    if commands.is_help_open { <Help on.close={commands.close_help()}/> }
     <toasts.ToastList/>
     <tooltips.Tooltips/>
   </div>

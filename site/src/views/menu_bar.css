@@ -18,4 +18,5 @@ nav a:hover, nav a[aria-current] { background: #ffffff17; color: #fff; }
 @media (max-width: 26rem) {
   nav a :global(svg) { display: none; }
 }
-header button[aria-pressed] { background: none; color: #c3bddd; }
+header button { color: #c3bddd; }
+header button[aria-pressed]:not(:hover) { background: none; }

@@ -1,10 +1,11 @@
 import icons { Icon }
+import ../state/commands
 import ../state/place { Place }
 import ../state/sound
 
 pub view MenuBar() {
   <header>
-    <a class="brand" href="#">
+    <a class="brand" href="#welcome" aria-label="Hit the Corner">
       <span class="mark"></span><span class="wide-only">"Hit the Corner"</span>
     </a>
     <nav>
@@ -19,6 +20,9 @@ pub view MenuBar() {
       on.click={sound.toggle()}
     >
       <Icon name={if sound.is_muted { icons.volume_x } else { icons.volume_2 }}/>
+    </button>
+    <button class="ghost icon" aria-label="How to play" on.click={commands.open_help()}>
+      <Icon name={icons.circle_question_mark}/>
     </button>
   </header>
 }

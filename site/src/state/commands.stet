@@ -1,0 +1,50 @@
+// The keyboard's shortcuts, apart from the keys that are held to stretch the badge.
+import widgets/shortcuts { Command }
+import ./draft
+import ./place
+import ./play
+import ./sound
+
+pub type Order = pause | restart | undo | redo | close_window | sound | help
+
+pub var is_help_open = false
+var listener = shortcuts.Listener()
+
+pub live available = commands_at(place.current)
+  + [command(:sound, "Sound on or off", "m"), command(:help, "How to play", "?")]
+
+fn command(id: Order, label: Str, keys: shortcuts.Keys) -> Command<Order> {
+  Command { id, label, keys }
+}
+
+fn commands_at(current: place.Place) -> List<Command<Order>> {
+  match current {
+    :play => [command(:pause, "Pause or resume", "p"), command(:restart, "Restart", "r")]
+    :make => [
+      command(:undo, "Undo", "mod+z"),
+      command(:redo, "Redo", "mod+shift+z"),
+      command(:close_window, "Close the selected window", "delete"),
+    ]
+    :welcome | :screens => []
+  }
+}
+
+pub fn key_down(event: KeyEvent) {
+  order = @listener.press(event, @available) else return
+  match order {
+    :pause => play.toggle()
+    :restart => play.restart()
+    :undo => draft.step_back()
+    :redo => draft.step_forward()
+    :close_window => draft.remove_selected()
+    :sound => sound.toggle()
+    :help => open_help()
+  }
+}
+
+pub fn open_help() {
+  play.pause()
+  @is_help_open = true
+}
+
+pub fn close_help() { @is_help_open = false }
