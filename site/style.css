@@ -1,6 +1,6 @@
 @import "stet/look";
 
-@palette { color: #ffd45e; gray: cool }
+@palette { color: #7c5cff }
 
 :root {
   --ink: #1b1533;
@@ -13,7 +13,13 @@
 }
 
 body { background: var(--room); }
-.page { min-height: 100dvh; padding: 0 clamp(0.4rem, 2vw, 1.5rem); background: none; outline: none; }
+
+.page {
+  min-height: 100dvh;
+  padding: 0 clamp(0.4rem, 2vw, 1.5rem);
+  background: none;
+  outline: none;
+}
 
 /* The monitor is as large as it can be with its heading, controls and hint all in view. */
 .console {
@@ -24,7 +30,14 @@ body { background: var(--room); }
   padding: 0;
 }
 
-.eyebrow { margin: 0; color: var(--gold); font: var(--label-font); letter-spacing: 0.08em; text-transform: uppercase; }
+.eyebrow {
+  margin: 0;
+  color: var(--gold);
+  font: var(--label-font);
+  letter-spacing: 0.08em;
+  text-transform: uppercase;
+}
+
 .hint { margin: 0; color: #c3bddd; text-align: center; text-wrap: balance; }
 
 /* The buttons on the monitor look like a keyboard's keys. */
@@ -44,3 +57,14 @@ body { background: var(--room); }
 .key.go { min-width: 7rem; }
 .key.go, .key.go:hover:enabled { background: var(--gold); }
 .key:active:enabled, .key.down { translate: 0 3px; box-shadow: none; }
+
+@media (max-width: 44rem) {
+  .keys, .keys .key:not(.icon), .chin > .key { flex-grow: 1; }
+}
+
+/* On a phone that's on its side, the controls go beside the screen. */
+@media (max-height: 30rem) and (min-width: 36rem) {
+  .console { gap: 0.3rem; width: min(100%, (100dvh - 6.6rem) * 1.6 + 17rem); }
+  .console .eyebrow { display: none; }
+  .keys, .keys .key:not(.icon), .chin > .key { flex-grow: 1; }
+}

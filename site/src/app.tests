@@ -169,3 +169,23 @@ test "a game plays through with the sound on, and turning it off is remembered" 
   tab.reload()
   expect tab.attribute("Sound", "aria-pressed") == "false"
 }
+
+test "the screen and its pads fit a phone, upright or on its side, and no page spills over" {
+  (width, height) = each((360, 640), (844, 390))
+  tab = open_muted("/#play")
+  tab.resize(width, height)
+  for target in [css(".glass"), "Tall", "Wide", "Start"] {
+    box = tab.bounding_box(target)
+    expect box.y >= 0.0 and box.y + box.height <= F64(height)
+  }
+
+  for link in ["Screens", "Make", "Hit the Corner", "Play"] {
+    tab.click(link)
+    expect not tab.overflows_horizontally(css("html"))
+  }
+}
+
+test "no clicking about at random breaks the page" {
+  set_time_limit(180s)
+  open_muted(each("/#play", "/#make")).run_random_steps(40)
+}

@@ -6,7 +6,10 @@
 .from-bottom_right { --x: 100%; --y: 100%; }
 
 /* The cloth begins exactly over the path on the screen, and draws back to show its reflections. */
-.loom { animation: appear 0.5s 0.7s backwards, draw-back 1.8s 1.1s cubic-bezier(0.6, 0, 0.2, 1) backwards; }
+.loom {
+  animation: appear 0.5s 0.7s backwards, draw-back 1.8s 1.1s cubic-bezier(0.6, 0, 0.2, 1) backwards;
+}
+
 .loom :global(svg) { display: block; width: 100%; height: 100%; }
 
 .flash {
@@ -43,7 +46,14 @@
 }
 
 h2 { margin: 0; font-size: 1em; }
-p { grid-column: 1 / -1; margin: 0; color: #c3bddd; font-size: max(0.55em, 0.75rem); text-align: center; }
+
+p {
+  grid-column: 1 / -1;
+  margin: 0;
+  color: #c3bddd;
+  font-size: max(0.55em, 0.75rem);
+  text-align: center;
+}
 
 @keyframes appear { from { opacity: 0; } }
 @keyframes flash { from { scale: 0; opacity: 1; } 60% { opacity: 0.7; } }

@@ -26,14 +26,45 @@ li { min-width: 0; margin: 0; }
 .patch > :global(svg) { display: block; width: 100%; height: auto; aspect-ratio: 1.6; }
 .patch:hover:enabled { border-color: var(--gold); translate: 0 -3px; }
 .patch:disabled { border-color: #ffffff22; opacity: 1; }
-.lock { position: absolute; inset: 0; display: grid; place-items: center; background: #0e0c1dc4; font-size: 1.4rem; }
+
+.lock {
+  position: absolute;
+  inset: 0;
+  display: grid;
+  place-items: center;
+  background: #0e0c1dc4;
+  font-size: 1.4rem;
+}
 
 li h2 { margin: 0.45rem 0 0; font-size: 0.98rem; overflow-wrap: anywhere; }
-li p { display: flex; align-items: center; justify-content: space-between; margin: 0; color: #a9a3c7; }
+
+li p {
+  display: flex;
+  align-items: center;
+  justify-content: space-between;
+  margin: 0;
+  color: #a9a3c7;
+}
+
 .ordinal { color: var(--gold); }
 
-section { display: grid; gap: 0.9rem; margin-top: 1rem; padding-top: 1.4rem; border-top: 1px solid #ffffff1f; outline: none; }
-section header { display: flex; flex-wrap: wrap; align-items: center; gap: 0.5rem; padding: 0 0.4rem; }
+section {
+  display: grid;
+  gap: 0.9rem;
+  margin-top: 1rem;
+  padding-top: 1.4rem;
+  border-top: 1px solid #ffffff1f;
+  outline: none;
+}
+
+section header {
+  display: flex;
+  flex-wrap: wrap;
+  align-items: center;
+  gap: 0.5rem;
+  padding: 0 0.4rem;
+}
+
 section header h2 { margin: 0 auto 0 0; }
 .nothing { margin: 0 0.4rem; color: #a9a3c7; }
 .actions { display: flex; }

@@ -1,4 +1,13 @@
-.steps { display: grid; grid-template-columns: repeat(auto-fit, minmax(13rem, 1fr)); gap: 0.7rem 1.5rem; width: 100%; margin: 0; padding: 0.3rem 0.4rem; list-style: none; }
+.steps {
+  display: grid;
+  grid-template-columns: repeat(auto-fit, minmax(13rem, 1fr));
+  gap: 0.7rem 1.5rem;
+  width: 100%;
+  margin: 0;
+  padding: 0.3rem 0.4rem;
+  list-style: none;
+}
+
 .stacked .steps { grid-template-columns: 1fr; padding: 0; }
 .steps li { display: grid; align-content: start; margin: 0; }
 .steps b { font-size: 1.05rem; }

@@ -1,7 +1,30 @@
-header { display: flex; align-items: center; gap: 0.4rem; max-width: 72rem; height: 3.6rem; margin: 0 auto; padding: 0 0.4rem; }
-a { display: flex; align-items: center; gap: 0.45rem; color: #c3bddd; font-weight: 600; text-decoration: none; }
+header {
+  display: flex;
+  align-items: center;
+  gap: 0.4rem;
+  max-width: 72rem;
+  height: 3.6rem;
+  margin: 0 auto;
+  padding: 0 0.4rem;
+}
 
-.brand { gap: 0.6rem; margin-right: auto; color: #fff; font-size: 1.1rem; font-style: italic; font-weight: 800; }
+a {
+  display: flex;
+  align-items: center;
+  gap: 0.45rem;
+  color: #c3bddd;
+  font-weight: 600;
+  text-decoration: none;
+}
+
+.brand {
+  gap: 0.6rem;
+  margin-right: auto;
+  color: #fff;
+  font-size: 1.1rem;
+  font-style: italic;
+  font-weight: 800;
+}
 
 .mark {
   width: 1.6rem;
@@ -20,3 +43,7 @@ nav a:hover, nav a[aria-current] { background: #ffffff17; color: #fff; }
 }
 header button { color: #c3bddd; }
 header button[aria-pressed]:not(:hover) { background: none; }
+
+@media (max-height: 30rem) {
+  header { height: 2.6rem; }
+}

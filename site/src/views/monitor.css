@@ -1,4 +1,11 @@
-.marquee { display: flex; align-items: end; justify-content: space-between; gap: 1rem; padding: 0 0.4rem; }
+.marquee {
+  display: flex;
+  align-items: end;
+  justify-content: space-between;
+  gap: 1rem;
+  padding: 0 0.4rem;
+}
+
 h1 { margin: 0; font-size: clamp(1.15rem, 3.6vw, 1.7rem); line-height: 1.15; }
 hgroup { display: block; min-width: 0; overflow-wrap: anywhere; }
 
@@ -9,7 +16,12 @@ hgroup { display: block; min-width: 0; overflow-wrap: anywhere; }
   box-shadow: inset 0 2px 0 #fff9, inset 0 -4px 0 #0002, 0 1.5rem 5rem -1rem #6a55ff38;
 }
 
-.glass { position: relative; overflow: hidden; container-type: inline-size; box-shadow: 0 0 0 3px #0c0a1c; }
+.glass {
+  position: relative;
+  overflow: hidden;
+  container-type: inline-size;
+  box-shadow: 0 0 0 3px #0c0a1c;
+}
 
 .chin {
   display: flex;
@@ -20,4 +32,19 @@ hgroup { display: block; min-width: 0; overflow-wrap: anywhere; }
   padding: 0.85rem 0 1rem;
   background: none;
   color: var(--ink);
+}
+
+@media (max-height: 30rem) and (min-width: 36rem) {
+  .marquee { align-items: center; }
+  h1 { font-size: 1.1rem; }
+
+  .monitor {
+    display: grid;
+    grid-template-columns: 1fr 15rem;
+    align-items: center;
+    gap: var(--bezel);
+    padding: var(--bezel);
+  }
+
+  .chin { padding: 0; }
 }

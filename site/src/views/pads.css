@@ -8,3 +8,9 @@
   .pads { width: 100%; gap: 0.5rem; }
   .pad { flex: 1; flex-direction: column; height: 5.5rem; font-size: 1.05rem; }
 }
+
+@media (max-height: 30rem) and (min-width: 36rem) {
+  .pads { display: grid; grid-template-columns: 1fr 1fr; width: 100%; gap: 0.5rem; }
+  .pad { flex-direction: column; height: 5.5rem; }
+  .gauge { grid-area: 1 / 1 / 2 / 3; justify-self: center; }
+}

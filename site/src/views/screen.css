@@ -7,6 +7,8 @@
   user-select: none;
 }
 
-.goal circle { fill: var(--gold); opacity: 0.11; }
+.goal circle { fill: #ff4fa3; opacity: 0.16; }
+.goal circle:nth-of-type(2) { fill: #ff7a59; opacity: 0.26; }
+.goal circle:nth-of-type(3) { fill: #ffb84d; opacity: 0.45; }
 .goal path { stroke: var(--gold); stroke-width: 1.2; stroke-linecap: round; }
 .lettering { fill: var(--ink); }
