@@ -3,7 +3,7 @@
 import codec
 import ./badge { Badge, Column, Heading, Row, Stretch, max_stretch }
 import ./course { Course }
-import ./desktop { App, AppWindow, Desktop, Frame, Windows, max_name_length }
+import ./desktop { App, AppWindow, Desktop, Frame, Windows, is_fit_name }
 import ./geometry { Rect }
 import ./run_text
 
@@ -38,7 +38,7 @@ pub fn read(text: Str) -> Course? {
 fn read_name(text: Str) -> Text? {
   bytes = try codec.from_hex(text)
   name = try bytes.utf8()
-  if name.is_blank() or name.char_count() > max_name_length { return none }
+  if not is_fit_name(name) { return none }
   Text(name)
 }
 

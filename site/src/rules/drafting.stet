@@ -1,7 +1,9 @@
 // The changes that the editor makes to a desktop. A draft may be unsolvable, which is why it isn't
 // a course yet.
 import ./badge { Badge, Heading }
-import ./desktop { App, Desktop, is_clear, is_open, max_windows, min_window_side, window }
+import ./desktop {
+  App, Desktop, is_clear, is_fit_name, is_open, max_windows, min_window_side, window,
+}
 import ./geometry { Corner, Rect, screen_height, screen_width }
 
 pub type Piece = badge | window(Int)
@@ -71,7 +73,7 @@ pub fn turn_badge(edit draft: Desktop) {
 }
 
 pub table Problem | advice: Str {
-  unnamed         | "Give the course a name."
+  unnamed         | "Give the course a short name."
   no_room         | "The badge has no room to set off. Move it, turn it, or move what's in its way."
   no_corner       | "Every corner is covered. Leave one open, or cover it only with a pop-up."
 }
@@ -82,6 +84,6 @@ pub fn problem(draft: Desktop) -> Problem? {
 
   if not is_clear(draft.start.sweep(), draft.windows) { return :no_room }
   if not Corner.all.any(corner => is_open(corner, draft.windows)) { return :no_corner }
-  if draft.name.is_blank() { return :unnamed }
+  if not is_fit_name(draft.name) { return :unnamed }
   none
 }

@@ -40,6 +40,10 @@ test "a draft's problem is named" {
   draft = first_draft()
   expect problem(draft) is none
   expect problem(Desktop { ..draft, name: " " }) == :unnamed
+
+  // Some phones' keyboards get past a field's limit, and a link can't hold a longer name.
+  expect problem(Desktop { ..draft, name: "é".repeat(30) }) is none
+  expect problem(Desktop { ..draft, name: "é".repeat(31) }) == :unnamed
   expect problem(Desktop { ..draft, windows: [window(:notes, 22, 30, 10, 10)] }) == :no_room
   bars = [window(:notes, 0, 0, 96, 8), window(:files, 0, 52, 96, 8)]
   expect problem(Desktop { ..draft, windows: bars }) == :no_corner

@@ -98,7 +98,7 @@ fn make_and_keep(tab: BrowserTab, name: Str) {
 test "a draft can't be tried until it's fit to play, and the page says why" {
   tab = open_muted("/#make")
   tab.type("Course name", "")
-  expect tab.is_visible("Give the course a name.") and tab.is_disabled("Solve it")
+  expect tab.is_visible("Give the course a short name.") and tab.is_disabled("Solve it")
   tab.type("Course name", "Crash")
   expect tab.is_enabled("Solve it")
   tab.focus("The badge")
