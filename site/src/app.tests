@@ -106,6 +106,9 @@ test "a pad repeats while it's held, and lets go if the pointer slides off or th
   tab.cancel_touch()
   wait(1s)
   expect badge_size(tab) == (10.0, 14.0)
+  tab.tap("Wide")
+  wait(500ms)
+  expect badge_size(tab) == (12.0, 12.0)
 }
 
 test "a corner is scored, and opens the next screen" {

@@ -13,7 +13,7 @@ pub data Level { course: Course, hint: Text }
 pub const levels: List<Level> = [
   level(
     "Fresh Install",
-    "Hold → to make the badge wide and flat, and watch where the dotted line goes.",
+    "Hold → or the Wide button to flatten the badge, and watch where the dotted line goes.",
     Badge { x: 70, y: 34, heading: :down_left },
     [],
     "5w3w3w3w118",
@@ -110,7 +110,7 @@ pub const levels: List<Level> = [
   ),
   level(
     "Tiling Manager",
-    "One long diagonal runs clear through the tiles. Find a way onto it.",
+    "Only the top right is open, and there's a painting in the way.",
     Badge { x: 18, y: 30, heading: :down_right },
     [
       window(:terminal, 0, 0, 22, 14), window(:files, 0, 46, 22, 14),

@@ -28,7 +28,9 @@ pub type Windows = List<AppWindow> where it.size <= max_windows
 pub data Desktop { name: Text, start: Badge, windows: Windows }
 pub Desktop is Json
 
-pub fn is_fit_name(name: Str) -> Bool { not name.is_blank() and name.char_count() <= max_name_length }
+pub fn is_fit_name(name: Str) -> Bool {
+  not name.is_blank() and name.char_count() <= max_name_length
+}
 
 pub fn window(app: App, left: Int, top: Int, width: Int, height: Int) -> AppWindow {
   AppWindow { app, frame: Rect { left, top, right: left + width, bottom: top + height } }

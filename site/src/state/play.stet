@@ -76,6 +76,7 @@ pub fn watch() {
 }
 
 pub fn resume() {
+  sound.wake()
   if @phase != :over { @phase = :running }
 }
 

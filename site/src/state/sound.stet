@@ -6,7 +6,6 @@ import ../rules/dye { Dye }
 live muted = storage.slot("hit-the-corner-muted", false)
 pub live is_muted = @muted.value
 
-// A browser allows sound only after a click or a key press, so this is made for the first note.
 var audio: AudioContext? = none
 
 table pitch_of(dye: Dye) -> F64 {
@@ -18,7 +17,20 @@ table pitch_of(dye: Dye) -> F64 {
   :blue   => 523.25
 }
 
-pub fn toggle() { @muted.set(not @is_muted) }
+// Some browsers start sound only while they're handling a click or a key, and a bounce is neither.
+pub action wake() {
+  overlap if running
+
+  if @is_muted or not window.supports("AudioContext") { return }
+  if @audio is none { @audio = AudioContext() }
+  if @audio is some(context) and context.state == :suspended { await context.resume() }
+}
+
+pub fn toggle() {
+  @muted.set(not @is_muted)
+  wake()
+}
+
 pub fn bounce(dye: Dye) { ring(pitch_of(dye), 0.0, 0.35) }
 pub fn pop() { ring(1318.5, 0.03, 0.12) }
 
@@ -28,7 +40,6 @@ pub fn fanfare() {
 
 fn ring(frequency: F64, delay_seconds: F64, seconds: F64) {
   if @is_muted { return }
-  if @audio is none and window.supports("AudioContext") { @audio = AudioContext() }
   context = @audio else return
   start = context.current_time + delay_seconds
   tone = OscillatorNode(context, frequency: frequency, type: :triangle)
