@@ -58,13 +58,19 @@ body { background: var(--room); }
 .key.go, .key.go:hover:enabled { background: var(--gold); }
 .key:active:enabled, .key.down { translate: 0 3px; box-shadow: none; }
 
+/* On a small monitor the keys lose their pictures, so that they stay in one row. */
+@container monitor (max-width: 47rem) {
+  .keys .key:not(.icon) { min-width: 5rem; padding-inline: 0.55rem; }
+  .keys .key:not(.icon) svg { display: none; }
+}
+
 @media (max-width: 44rem) {
   .keys, .keys .key:not(.icon), .chin > .key { flex-grow: 1; }
 }
 
 /* On a phone that's on its side, the controls go beside the screen. */
 @media (max-height: 30rem) and (min-width: 36rem) {
-  .console { gap: 0.3rem; width: min(100%, (100dvh - 6.6rem) * 1.6 + 17rem); }
+  .console { gap: 0.3rem; width: min(100%, (100dvh - 7.9rem) * 1.6 + 17rem); }
   .console .eyebrow { display: none; }
   .keys, .keys .key:not(.icon), .chin > .key { flex-grow: 1; }
 }

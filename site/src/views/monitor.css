@@ -10,6 +10,7 @@ h1 { margin: 0; font-size: clamp(1.15rem, 3.6vw, 1.7rem); line-height: 1.15; }
 hgroup { display: block; min-width: 0; overflow-wrap: anywhere; }
 
 .monitor {
+  container: monitor / inline-size;
   padding: var(--bezel) var(--bezel) 0;
   border-radius: calc(var(--bezel) * 1.3);
   background: linear-gradient(#ece4d2, #d5cab3);
