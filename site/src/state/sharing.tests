@@ -1,5 +1,5 @@
 import test_tabs { css, wait }
-import ../helpers { open_muted }
+import ../helpers { open_muted, win_first_screen }
 
 with test_tabs
 
@@ -8,6 +8,7 @@ const link =
   "/#course-467265736820496e7374616c6c.up_left-18-16-4.notes-40-10-60-30~pop_up-70-40-90-50.w10"
 
 test "a link opens its course, which can be won and passed on, and isn't taken for a screen" {
+  win_first_screen(open_muted("/#play"))
   tab = open_muted(link)
   expect tab.texts(css(".marquee")) == ["Custom course Fresh Install Bounces 0 Par 2"]
   expect tab.count(css(".window")) == 2
@@ -17,7 +18,7 @@ test "a link opens its course, which can be won and passed on, and isn't taken f
   tab.click("Copy link")
   expect tab.copied()?.ends_with(link) == true
   tab.click("Screens")
-  expect tab.is_disabled("Play Note to Self")
+  expect tab.texts(css(".quilt li p"))[0] == "Best 3, par 6"
 }
 
 test "a link whose run misses is refused" {

@@ -1,0 +1,41 @@
+// Reads back what the playing screen draws.
+import test_tabs { css, wait }
+import ../helpers { number_in, open_muted, win_first_screen }
+
+with test_tabs
+
+test "only corners that can be reached glow, and a pop-up goes when it's bumped" {
+  // Notes covers the top left corner, and the badge is about to bump the pop-up over the top right.
+  tab = open_muted("/#course-41.up_right-80-20-4.notes-0-0-20-10~pop_up-70-0-96-10.47t3t3t26t65")
+  expect tab.count(css(".goal")) == 3 and tab.count(css(".goal[data-corner=top_left]")) == 0
+  expect tab.count(css(".window")) == 2
+  tab.click("Start")
+  wait(2s)
+  expect tab.texts(css(".window")) == ["Notes"]
+}
+
+test "threads are on top by turns, and the cloth is centered on the corner" {
+  tab = open_muted("/#play")
+  win_first_screen(tab)
+
+  // Both begin in an even column, where only the second, which falls, has a dash.
+  offsets = [1, 2].map(
+    n => number_in(tab, ".backdrop .over > :nth-child({n})", "stroke-dashoffset").to_fixed(2)
+  )
+  expect offsets == ["2.12", "0.71"]
+  expect tab.attribute(css("#cloth"), "viewBox") == "-48 -30 288 180"
+}
+
+test "a slow run earns fewer stars, and it's that run's pattern that goes in the quilt" {
+  tab = open_muted("/#play")
+
+  // One lap takes 336 ticks and 11 bounces.
+  tab.click("Start")
+  wait(17s)
+  win_first_screen(tab)
+  expect tab.has_text(css(".verdict"), "after 14 bounces")
+  expect tab.name_of(css(".verdict .stars")) == "1 of 3 stars"
+  tab.click("Screens")
+  expect tab.name_of(css(".quilt .stars")) == "1 of 3 stars"
+  expect tab.count(css(`#path-1 .under .yarn[d="M6 10L50 54"]`)) == 1
+}
