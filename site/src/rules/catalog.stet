@@ -1,5 +1,4 @@
-// The twelve screens, in the order that they open. The list is a constant, so each recorded run is
-// replayed during the build, and the build fails if one misses its corner.
+// The twelve screens, in the order that they open.
 //
 // To add a screen, get a run from `solver.solve`, or play one in the editor and copy it from the
 // link.
@@ -8,7 +7,7 @@ import ./course { Course }
 import ./desktop { AppWindow, Desktop, window }
 import ./run_text
 
-pub data Level { course: Course, hint: Text }
+pub data Level { desktop: Desktop, hint: Text, recorded: Text }
 
 pub const levels: List<Level> = [
   level(
@@ -134,9 +133,11 @@ pub const levels: List<Level> = [
 ]
 
 fn level(name: Str, hint: Str, start: Badge, windows: [AppWindow], recorded: Str) -> Level {
-  run = run_text.read(recorded) else panic("the run for {name} can't be read")
-  course = Course.solved_by(Desktop { name, start, windows }, run)
-    else panic("the run for {name} doesn't solve it")
+  Level { desktop: Desktop { name, start, windows }, hint, recorded }
+}
 
-  Level { course, hint }
+// The recorded run is replayed, just as any other course's is.
+pub fn Level.course(self) -> Course {
+  run = run_text.read(@recorded) else panic("the run for {@desktop.name} can't be read")
+  Course.solved_by(@desktop, run) else panic("the run for {@desktop.name} doesn't solve it")
 }

@@ -1,17 +1,18 @@
 import ./badge { Push }
 import ./game { max_ticks, replay }
 
-expect levels.map(level => level.course.par()) == [6, 9, 8, 11, 14, 15, 15, 14, 21, 24, 18, 54]
+// This replays every recorded run, and panics if one misses its corner.
+expect levels.map(level => level.course().par()) == [6, 9, 8, 11, 14, 15, 15, 14, 21, 24, 18, 54]
 
 // Progress is saved under a screen's name.
-expect Set.of(levels.map(level => level.course.desktop.name)).size == levels.size
+expect Set.of(levels.map(level => level.desktop.name)).size == levels.size
 
 test "no screen solves itself if it's left alone" {
-  desktop = levels[each(0..levels.size)].course.desktop
+  desktop = levels[each(0..levels.size)].desktop
   game = replay(desktop, List.filled(max_ticks, Push.rest)) else panic("it starts")
   expect not game.is_won()
 }
 
 test "the first screen is solved by doing just what its hint says" {
-  expect Course.solved_by(levels[0].course.desktop, List.filled(140, Push.wider)) is not none
+  expect replay(levels[0].desktop, List.filled(140, Push.wider))?.corner == :bottom_right
 }

@@ -6,18 +6,19 @@ import ./flight { touches_two_walls }
 import ./game { Game, replay }
 
 pub type Course { pub readonly desktop: Desktop, pub readonly solution: Game }
-  claim any run: List<Push> { replay(@desktop, run) == @solution }
+  claim replay(@desktop, @solution.run) == @solution
   claim touches_two_walls(@solution.flight.badge.outline())
 
-// Replays the run, and gives a course only if that ends in a corner.
+// Replays the run, and gives a course only if its last tick is the one that hits a corner.
 pub fn Course.solved_by(desktop: Desktop, run: [Push]) -> Course? {
-  claim (result is not none) == (replay(desktop, run) is some(game) and game.is_won())
+  claim (result is not none)
+    == (replay(desktop, run) is some(game) and game.is_won() and game.run == run)
   claim if result is some(course) {
     course.desktop == desktop and replay(desktop, run) == course.solution
   }
 
   solution = try replay(desktop, run)
-  if not solution.is_won() { return none }
+  if not solution.is_won() or solution.run != run { return none }
   Course { desktop, solution }
 }
 

@@ -25,8 +25,9 @@ test "a run that solves one desktop doesn't vouch for another" {
   expect course_from(covered, "w10") is none
 }
 
-test "whatever follows the corner is dropped from the run" {
-  course = course_from(near_miss, "w10ttt50") else panic("it's solved")
+test "a course's run ends at its corner" {
+  expect course_from(near_miss, "w10ttt50") is none
+  course = course_from(near_miss, "w10") else panic("it's solved")
   expect run_text.write(course.solution.run) == "w10"
   expect course.solution.turns == [Point { x: 18, y: 16 }, Point { x: 7, y: 5 }]
 }

@@ -11,7 +11,7 @@ test "the format doesn't change, since links and saved courses depend on it" {
 }
 
 test "every screen reads back as it was written" {
-  for level in levels { expect read(write(level.course)) == level.course }
+  for level in levels { expect read(write(level.course())) == level.course() }
 }
 
 test "text that's damaged, or whose run misses, isn't a course" {

@@ -2,8 +2,8 @@ import ./badge { Push }
 
 // Left alone, the first screen goes round every 336 ticks and 11 bounces.
 fn after_laps(laps: Int) -> Course {
-  run = List.filled(336 * laps, Push.rest) + levels[0].course.solution.run
-  Course.solved_by(levels[0].course.desktop, run) else panic("it's solved")
+  run = List.filled(336 * laps, Push.rest) + levels[0].course().solution.run
+  Course.solved_by(levels[0].desktop, run) else panic("it's solved")
 }
 
 test "a worse run never replaces a better one" {
@@ -17,7 +17,7 @@ test "a worse run never replaces a better one" {
 test "a solved screen opens just the next, and its stars are added up" {
   var runs = BestRuns()
   record(edit runs, after_laps(1))
-  record(edit runs, levels[1].course)
+  record(edit runs, levels[1].course())
   solved = bests(runs)
   expect [0, 1, 2, 3, 11].map(i => is_unlocked(solved, i)) == [true, true, true, false, false]
   expect first_unsolved(solved) == 2 and total_stars(solved) == 4

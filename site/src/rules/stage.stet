@@ -8,7 +8,7 @@ pub type Stage = level(Int) | custom(Course) | trial(Desktop)
 
 pub fn Stage.course(self) -> Course? {
   match self {
-    :level(index) => levels[index].course
+    :level(index) => levels[index].course()
     :custom(course) => course
     :trial(_) => none
   }
@@ -16,7 +16,7 @@ pub fn Stage.course(self) -> Course? {
 
 pub fn Stage.desktop(self) -> Desktop {
   match self {
-    :level(index) => levels[index].course.desktop
+    :level(index) => levels[index].desktop
     :custom(course) => course.desktop
     :trial(desktop) => desktop
   }

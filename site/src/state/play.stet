@@ -18,6 +18,7 @@ pub type Phase = ready | running | paused | over
 
 pub var stage = Stage.level(progress.first_unsolved(library.bests))
 pub var game = new_game(@stage.desktop())
+pub live course = @stage.course()
 pub var phase = Phase.ready
 pub var controls = Controls()
 pub var pacer = Pacer()
@@ -55,7 +56,7 @@ pub action open_surprise() {
   loop {
     _ = await Window.next_frame()
     if (place.current, @stage) != asked_from { return }
-    if inventor.invent(Random.below(1_000_000_000)) is some(course) { return open(:custom(course)) }
+    if inventor.invent(Random.below(1_000_000_000)) is some(found) { return open(:custom(found)) }
   }
 }
 
@@ -69,9 +70,8 @@ pub fn restart() {
 }
 
 pub fn watch() {
-  course = @stage.course() else return
   restart()
-  @demo = course.solution.run
+  @demo = @course?.solution.run
   resume()
 }
 

@@ -37,7 +37,7 @@ view Verdict() {
         "Perfect corner!"
       }
     </h2>
-    if play.stage.course() is some(course) { <Stars earned={course.stars_for(play.game.bounces)}/> }
+    if play.course is some(course) { <Stars earned={course.stars_for(play.game.bounces)}/> }
     <p>"{corner.label}, after {@bounces}."</p>
   } else {
     <h2>"The screen went to sleep"</h2>

@@ -104,7 +104,7 @@ action discard(course: Course) {
 }
 
 view Patch(index: Int) {
-  live course = levels[index].course
+  live course = levels[index].course()
   live is_unlocked = progress.is_unlocked(library.bests, index)
 
   <li>

@@ -17,7 +17,7 @@ pub view Playing() {
     <Marquee eyebrow={play.stage.label()} title={@desktop.name}>
       <dl class="score">
         <div><dt>"Bounces"</dt><dd id="bounces">{play.game.bounces}</dd></div>
-        if play.stage.course() is some(course) { <div><dt>"Par"</dt><dd>{course.par()}</dd></div> }
+        if play.course is some(course) { <div><dt>"Par"</dt><dd>{course.par()}</dd></div> }
       </dl>
     </Marquee>
     <Monitor>

@@ -9,7 +9,7 @@ test "all twelve screens can be played through from the keyboard" {
   tab = open_muted("/#play")
   for i, bounces in [3, 5, 4, 6, 8, 9, 9, 8, 13, 15, 11, 35] {
     if i > 0 { tab.click("Next screen") }
-    tap_out(tab, levels[i].course.solution.run)
+    tap_out(tab, levels[i].course().solution.run)
     expect tab.has_text(css(".verdict"), "after {bounces} bounces")
   }
 
