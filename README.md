@@ -62,11 +62,13 @@ These are **proved**, for every desktop and everything that a player can press.
 `Course` replays its run, and it's proved to give a course exactly when the run ends in a corner.
 The twelve screens, links, saved courses, saved scores and random desktops all come through it.
 
-These are **only tested**: which way the badge leaves a wall, and which corner is named; that there
-are 20 ticks a second at any usual frame rate; how keys and fingers become notches; the replay loop
-and the text of runs and links; par, stars and unlocking; the editor, the solver and the guide; and
-all that's drawn, including the weave. One page test plays all twelve screens from the keyboard. The
-sound is run by a test, but nothing checks what it sounds like, or how the animations look.
+These are **only tested**: the badge's size at each notch, and the test for two rectangles
+overlapping, which the claims take as given; which way the badge leaves a wall, and which corner is
+named; that there are 20 ticks a second at any usual frame rate; how keys and fingers become
+notches; the replay loop and the text of runs and links; par, stars and unlocking; the editor, the
+solver and the guide; and all that's drawn, including the weave. One page test plays all twelve
+screens from the keyboard. The sound is run by a test, but nothing checks what it sounds like, or
+how the animations look.
 
 ## The code
 

@@ -69,6 +69,11 @@ pub fn Badge.outline(self) -> Rect {
 
 // All the ground that the badge passes over on its next step.
 pub fn Badge.sweep(self) -> Rect {
+  // It's the outline and one more row and column, on the sides that the badge is heading for.
+  claim result.width() == @outline().width() + 1 and result.height() == @outline().height() + 1
+  claim result.left == @outline().left + min(@heading.dx, 0)
+  claim result.top == @outline().top + min(@heading.dy, 0)
+
   here = @outline()
   there = here.shifted(@heading.dx, @heading.dy)
   Rect {
