@@ -57,6 +57,10 @@ pub data Badge { x: Column, y: Row, heading: Heading, stretch: Stretch = 0 }
 pub fn Badge.center(self) -> Point { Point { x: @x, y: @y } }
 
 pub fn Badge.outline(self) -> Rect {
+  // It's 12 by 12 as a square, and each notch trades two of height for two of width.
+  claim result.width() == 12 + 2 * @stretch and result.height() == 12 - 2 * @stretch
+  claim result.left + result.right == 2 * @x and result.top + result.bottom == 2 * @y
+
   half_width = half_side + @stretch
   half_height = half_side - @stretch
   Rect {
@@ -94,5 +98,13 @@ pub fn Badge.stepped(self) -> Badge {
 
 // This is none if the badge is already as wide, or as tall, as it goes.
 pub fn Badge.stretched(self, push: Push) -> Badge? {
+  claim match push {
+    :rest => result == self
+    :wider => result
+      == if @stretch == 4 { none } else { some(Badge { ..self, stretch: @stretch + 1 }) }
+    :taller => result
+      == if @stretch == -4 { none } else { some(Badge { ..self, stretch: @stretch - 1 }) }
+  }
+
   Badge { ..self, stretch: try Stretch.of(@stretch + push.change) }
 }

@@ -38,6 +38,9 @@ pub fn window(app: App, left: Int, top: Int, width: Int, height: Int) -> AppWind
 
 // Whether a rectangle is inside the screen and outside every window.
 pub fn is_clear(rect: Rect, windows: [AppWindow]) -> Bool {
+  claim result
+    == (rect.is_on_screen() and not any window in windows { rect.overlaps(window.frame) })
+
   rect.is_on_screen() and windows.all(window => not window.frame.overlaps(rect))
 }
 
