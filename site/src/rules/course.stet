@@ -2,8 +2,8 @@
 // desktop that hasn't been solved can't be listed, saved or shared as a course.
 import ./badge { Push }
 import ./desktop { Desktop }
-import ./flight { touches_two_walls }
 import ./game { Game, replay }
+import ./laws { touches_two_walls }
 
 pub type Course { pub readonly desktop: Desktop, pub readonly solution: Game }
   claim replay(@desktop, @solution.run) == @solution

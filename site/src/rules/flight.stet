@@ -2,6 +2,7 @@
 import ./badge { Badge, Push }
 import ./desktop { AppWindow, Desktop, is_clear }
 import ./geometry { Corner, Rect, screen_height, screen_width }
+import ./laws { can_leave, is_away_from, step_between, touches_two_walls, way_out }
 
 // What the badge met on one tick.
 pub type Contact = nothing | bounce | corner(Corner)
@@ -31,9 +32,35 @@ pub fn Flight.tick(edit self, push: Push) -> Contact {
   claim (@badge.x - old @badge.x).abs() == 1 and (@badge.y - old @badge.y).abs() == 1
 
   // It stretches only as it's asked to, and does so whenever it has room to go on in that shape.
+  spec wanted_shape = (old @badge).stepped().stretched(push)
   claim @badge.stretch == old @badge.stretch or @badge.stretch == old @badge.stretch + push.change
-  claim if (old @badge).stepped().stretched(push) is some(wanted) {
+  claim if wanted_shape is some(wanted) {
     if is_clear(wanted.sweep(), old @windows) { @badge == wanted }
+  }
+
+  // It does so against a wall too, and on the tick of a bounce. Only a shape that would be in a
+  // wall, or wedged, is refused.
+  claim @badge.stretch
+    == if wanted_shape is some(wanted) and can_leave(wanted, old @windows) {
+      wanted.stretch
+    } else {
+      old @badge.stretch
+    }
+
+  // Away from the windows, a notch is never lost if the new shape is on the screen.
+  claim if wanted_shape is some(wanted) and is_away_from(old @windows, wanted) {
+    if wanted.outline().is_on_screen() { @badge.stretch == wanted.stretch }
+  }
+
+  // It leaves in its new shape by the law of the mirror.
+  claim (@badge.heading.dx, @badge.heading.dy)
+    == way_out(@badge.facing(old @badge.heading), old @windows)
+
+  // Away from the windows, only a side wall turns it across, and only the top or bottom up or down.
+  claim if is_away_from(old @windows, @badge) {
+    (outline, came) = (@badge.outline(), old @badge.heading)
+    @badge.heading.dx == step_between(outline.left, screen_width - outline.right, came.dx)
+      and @badge.heading.dy == step_between(outline.top, screen_height - outline.bottom, came.dy)
   }
 
   // It turns exactly when something is in its way, and that's when a contact is reported.
@@ -43,6 +70,11 @@ pub fn Flight.tick(edit self, push: Push) -> Contact {
 
   // A corner counts exactly when it's touching two of the screen's walls on this same tick.
   claim (result is :corner(_)) == touches_two_walls(@badge.outline())
+  claim if result is :corner(corner) {
+    outline = @badge.outline()
+    (outline.left == 0) == (corner is :top_left | :bottom_left)
+      and (outline.top == 0) == (corner is :top_left | :top_right)
+  }
 
   // It doesn't get into a pop-up by closing it. No window opens, and only a pop-up that was in its
   // way closes.
@@ -95,11 +127,6 @@ fn corner_touched(outline: Rect) -> Corner? {
   }
 
   none
-}
-
-pub spec fn touches_two_walls(outline: Rect) -> Bool {
-  (outline.left == 0 or outline.right == screen_width)
-    and (outline.top == 0 or outline.bottom == screen_height)
 }
 
 // No square of the grid is ever under both the badge and a window, and none of the badge is ever

@@ -56,6 +56,26 @@ test "the badge doesn't stretch into a wall, but does once it has left" {
   expect flight.tick(:wider) == :nothing and flight.badge.stretch == 1
 }
 
+test "one notch meets a wall a tick early, or slips away from it for a tick" {
+  var early = flight_from(square(88, 30, :down_right), [])
+  expect early.tick(:wider) == :bounce
+  expect early.badge == Badge { x: 89, y: 31, heading: :down_left, stretch: 1 }
+
+  var late = flight_from(square(89, 30, :down_right), [])
+  expect late.tick(:taller) == :nothing and late.tick(:rest) == :bounce
+  expect late.badge == Badge { x: 91, y: 32, heading: :down_left, stretch: -1 }
+}
+
+test "a wall sends the badge back if its mirror would send it into a window's tip" {
+  var flight = flight_from(square(89, 30, :down_right), [window(:notes, 74, 37, 10, 10)])
+  expect flight.tick(:rest) == :bounce and flight.badge.heading == :up_left
+}
+
+test "a stretch is refused if a window's tip would then send the badge back into a wall" {
+  var flight = flight_from(square(6, 20, :down_right), [window(:notes, 14, 26, 10, 10)])
+  expect flight.tick(:wider) == :nothing and flight.badge == square(7, 21, :down_right)
+}
+
 test "the badge doesn't wedge itself between two windows" {
   slot = [window(:notes, 0, 0, 40, 60), window(:files, 54, 0, 42, 60)]
   var flight = flight_from(square(46, 30, :down_right), slot)

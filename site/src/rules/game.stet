@@ -1,8 +1,9 @@
 // One attempt at a desktop, which records itself as it goes.
 import ./badge { Push }
 import ./desktop { Desktop }
-import ./flight { Contact, Flight, touches_two_walls }
+import ./flight { Contact, Flight }
 import ./geometry { Corner, Point }
+import ./laws { touches_two_walls }
 
 pub const ticks_per_second = 20
 
