@@ -96,6 +96,22 @@ pub fn Flight.tick(edit self, push: Push) -> Contact {
   if corner_touched(leaving.outline()) is some(corner) { :corner(corner) } else { :bounce }
 }
 
+// The flight one tick later. This is how claims elsewhere name a tick.
+pub fn Flight.after(self, push: Push) -> Flight {
+  claim never panics
+  claim terminates
+
+  var next = copy self
+  _ = next.tick(push)
+  next
+}
+
+// The flight after one tick for each push of a run.
+pub spec fn Flight.after_run(self, run: [Push]) -> Flight {
+  last = run.last() else return self
+  @after_run(run[..run.size - 1]).after(last)
+}
+
 // A stretch is refused if it would push into a wall, or wedge the badge with no way out.
 fn stretch_and_turn(moved: Badge, push: Push, windows: [AppWindow]) -> Badge {
   if moved.stretched(push) is some(stretched) {

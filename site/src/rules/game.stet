@@ -11,6 +11,7 @@ pub const ticks_per_second = 20
 pub const max_ticks = 10 * 60 * ticks_per_second
 
 pub type Game {
+  pub readonly desktop: Desktop,
   pub readonly flight: Flight,
   // What the player asked for on each tick so far.
   pub readonly run: List<Push> = [],
@@ -20,11 +21,26 @@ pub type Game {
   pub readonly corner: Corner? = none,
 }
   claim @run.size <= max_ticks and @turns.size >= 1
-  claim if @corner is not none { touches_two_walls(@flight.badge.outline()) }
+  // The badge is just where the run has brought it, from the desktop's start.
+  claim Flight.start(@desktop) is some(start) and @flight == start.after_run(@run)
+  // The game is won by the first corner, and goes no further.
+  claim (@corner is not none) == hits_corner(@desktop, @run)
+  claim every ticks in 0..@run.size { not hits_corner(@desktop, @run[..ticks]) }
+
+// Whether the badge is touching two of the screen's walls on the last tick of this run.
+pub spec fn hits_corner(desktop: Desktop, run: [Push]) -> Bool {
+  start = Flight.start(desktop) else return false
+  run.size > 0 and touches_two_walls(start.after_run(run).badge.outline())
+}
 
 // This is none if the badge has no room to set off.
 pub fn Game.start(desktop: Desktop) -> Game? {
-  Game { flight: try Flight.start(desktop), turns: [desktop.start.center()] }
+  claim (result is none) == (Flight.start(desktop) is none)
+  claim if result is some(game) {
+    game.desktop == desktop and game.run.is_empty() and game.bounces == 0
+  }
+
+  Game { desktop, flight: try Flight.start(desktop), turns: [desktop.start.center()] }
 }
 
 pub fn Game.is_won(self) -> Bool { @corner is not none }
@@ -34,6 +50,22 @@ pub fn Game.tick(edit self, push: Push) -> Contact {
   claim if old @is_over() { identical(self, old self) and result == :nothing }
   claim if not old @is_over() {
     @run == old @run + [push] and @is_won() == touches_two_walls(@flight.badge.outline())
+  }
+
+  // Until then it's exactly one tick of the flight, with the push that was asked for.
+  claim @desktop == old @desktop
+  claim if not old @is_over() { @flight == (old @flight).after(push) }
+  claim if not old @is_over() {
+    (before, badge) = (old @flight.badge, @flight.badge)
+    (badge.x - before.x).abs() == 1
+      and (badge.y - before.y).abs() == 1
+      and (badge.stretch == before.stretch or badge.stretch == before.stretch + push.change)
+  }
+
+  // A contact is reported exactly when the badge turns, and the corner that it names is kept.
+  claim (result == :nothing) == (@flight.badge.heading == old @flight.badge.heading)
+  claim if not old @is_over() {
+    @corner == if result is :corner(corner) { some(corner) } else { none }
   }
 
   // Each contact adds its place to the path, and nothing is ever taken from the path.
@@ -57,6 +89,13 @@ pub fn Game.tick(edit self, push: Push) -> Contact {
 
 // Plays a run from the start, until it runs out or the game is over.
 pub fn replay(desktop: Desktop, run: [Push]) -> Game? {
+  claim never panics
+  claim terminates
+  claim (result is none) == (Flight.start(desktop) is none)
+  claim if result is some(game) {
+    game.desktop == desktop and game.run.is_prefix_of(run) and (game.run == run or game.is_over())
+  }
+
   var game = try Game.start(desktop)
   for push in run { _ = game.tick(push) }
   game
