@@ -1,7 +1,7 @@
 // How the badge moves. Everything that plays, replays, aims or searches goes through Flight.tick.
 import ./badge { Badge, Push }
 import ./desktop { AppWindow, Desktop, is_clear }
-import ./geometry { Corner, Rect, screen_height, screen_width }
+import ./geometry { Corner, Point, Rect, screen_height, screen_width }
 import ./laws { can_leave, is_away_from, step_between, touches_two_walls, way_out }
 
 // What the badge met on one tick.
@@ -110,6 +110,16 @@ pub fn Flight.after(self, push: Push) -> Flight {
 pub spec fn Flight.after_run(self, run: [Push]) -> Flight {
   last = run.last() else return self
   @after_run(run[..run.size - 1]).after(last)
+}
+
+// Where the badge starts, and then each place on a run at which it changes its heading.
+pub spec fn Flight.turns_on(self, run: [Push]) -> [Point] {
+  claim result.size >= 1
+
+  if run.is_empty() { return [@badge.center()] }
+  earlier = run[..run.size - 1]
+  (before, badge) = (@after_run(earlier).badge, @after_run(run).badge)
+  @turns_on(earlier) + if badge.heading == before.heading { [] } else { [badge.center()] }
 }
 
 // A stretch is refused if it would push into a wall, or wedge the badge with no way out.

@@ -23,6 +23,9 @@ pub type Game {
   claim @run.size <= max_ticks and @turns.size >= 1
   // The badge is just where the run has brought it, from the desktop's start.
   claim Flight.start(@desktop) is some(start) and @flight == start.after_run(@run)
+  // The path has every turn of that run, and each but a corner is a bounce.
+  claim Flight.start(@desktop) is some(start) and @turns == start.turns_on(@run)
+  claim @bounces == @turns.size - (if @corner is none { 1 } else { 2 })
   // The game is won by the first corner, and goes no further.
   claim (@corner is not none) == hits_corner(@desktop, @run)
   claim every ticks in 0..@run.size { not hits_corner(@desktop, @run[..ticks]) }

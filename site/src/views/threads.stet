@@ -2,9 +2,8 @@
 // top, so that nothing has to look for the crossings.
 //
 // It's styled by attributes, so that a copy that's saved as a file needs no style sheet.
-import ../rules/dye { Dye }
 import ../rules/game { Game }
-import ../rules/weave { Thread, threads_of }
+import ../rules/weave { Thread, loose_thread, threads_of }
 
 const step_length = 2.0.sqrt()
 
@@ -12,16 +11,15 @@ pub view Weave(game: Game) {
   // The finished threads change only at a bounce, and the loose one follows the badge.
   live turns = game.turns
   live threads = threads_of(@turns)
-  live loose =
-    Thread.between(@turns[@turns.size - 1], game.flight.badge.center(), Dye.after(game.bounces))
+  live loose = loose_thread(game)
 
   <g class="under" stroke-linecap="round">
     for i, thread in @threads key i { <Strand thread={thread} color={thread.dye.shade}/> }
-    if @loose.from != @loose.to { <Strand thread={@loose} color={@loose.dye.shade}/> }
+    if @loose is some(loose) { <Strand thread={loose} color={loose.dye.shade}/> }
   </g>
   <g class="over" stroke-dasharray={step_length}>
     for i, thread in @threads key i { <Strand thread={thread} color={thread.dye.color}/> }
-    if @loose.from != @loose.to { <Strand thread={@loose} color={@loose.dye.color}/> }
+    if @loose is some(loose) { <Strand thread={loose} color={loose.dye.color}/> }
   </g>
 }
 
