@@ -1,22 +1,67 @@
 // How far the player has come. Only runs are saved, so every score and pattern comes from a replay.
 import ./catalog { levels }
-import ./course { Course }
+import ./course { Course, solves }
 import ./desktop { Desktop }
-import ./run_text
+import ./run_text { is_run_text, meaning }
 
 // The best run on each screen, as text, under the screen's name.
 pub type BestRuns = Map<Text, Text>
 
+// Whether a run that hits this desktop's corner has been saved.
+pub spec fn is_solved(desktop: Desktop, runs: BestRuns) -> Bool {
+  runs.get(desktop.name) is some(text) and is_run_text(text) and solves(desktop, meaning(text))
+}
+
+// The first screen is open, and so is any whose corner, or the one before it, has been hit.
+pub spec fn has_opened(index: Int, runs: BestRuns) -> Bool {
+  require 0 <= index < levels.size
+
+  index == 0 or is_solved(levels[index - 1].desktop, runs) or is_solved(levels[index].desktop, runs)
+}
+
 // A saved run that doesn't solve its screen counts for nothing.
 fn best_on(desktop: Desktop, runs: BestRuns) -> Course? {
+  claim never panics
+  claim (result is not none) == is_solved(desktop, runs)
+  claim if result is some(best) { best.desktop == desktop }
+
   text = try runs.get(desktop.name)
   Course.solved_by(desktop, try run_text.read(text))
 }
 
 // The player's best solution of each screen, in order.
-pub fn bests(runs: BestRuns) -> List<Course?> { levels.map(level => best_on(level.desktop, runs)) }
+pub fn bests(runs: BestRuns) -> List<Course?> {
+  claim result.size == levels.size
+  claim every i, best in result { (best is not none) == is_solved(levels[i].desktop, runs) }
+  claim every i, best in result { best == best_on(levels[i].desktop, runs) }
+
+  levels.map(level => best_on(level.desktop, runs))
+}
 
 pub fn record(edit runs: BestRuns, solved: Course) {
+  // The saved run is this one, unless the one that was there had fewer bounces.
+  spec before = best_on(solved.desktop, old runs)
+  claim best_on(solved.desktop, runs)
+    == if before is some(best) and best.solution.bounces < solved.solution.bounces {
+      before
+    } else {
+      some(solved)
+    }
+
+  claim is_solved(solved.desktop, runs)
+  claim every name: Text {
+    name == solved.desktop.name or runs.get(name) == (old runs).get(name)
+  }
+
+  // A screen's corner solves that screen and no other, so it opens just the next.
+  claim every won in 0..levels.size {
+    if solved.desktop == levels[won].desktop {
+      every i in 0..levels.size {
+        is_solved(levels[i].desktop, runs) == (i == won or is_solved(levels[i].desktop, old runs))
+      }
+    }
+  }
+
   if best_on(solved.desktop, runs) is some(best)
       and best.solution.bounces < solved.solution.bounces {
     return
@@ -29,7 +74,19 @@ pub fn is_unlocked(bests: [Course?], index: Size) -> Bool {
   index == 0 or bests[index - 1] is not none or bests[index] is not none
 }
 
-pub fn first_unsolved(bests: [Course?]) -> Int { bests.find_where(best => best is none) else 0 }
+// Where play goes on from. With all of them solved, that's the first again.
+pub fn first_unsolved(bests: [Course?]) -> Int {
+  claim if bests.any(best => best is none) { bests[result] is none } else { result == 0 }
+  claim every i in 0..result { bests[i] is not none }
+
+  bests.find_where(best => best is none) else 0
+}
+
+pub proof fn only_corners_unlock(runs: BestRuns, index: Size) {
+  require index < levels.size
+  claim is_unlocked(bests(runs), index) == has_opened(index, runs)
+  claim has_opened(first_unsolved(bests(runs)), runs)
+}
 
 pub fn total_stars(bests: [Course?]) -> Int {
   var total = 0
