@@ -132,12 +132,16 @@ pub const levels: List<Level> = [
   ),
 ]
 
+pub type LevelIndex = Int where 0 <= it < levels.size
+
 fn level(name: Str, hint: Str, start: Badge, windows: [AppWindow], recorded: Str) -> Level {
   Level { desktop: Desktop { name, start, windows }, hint, recorded }
 }
 
 // The recorded run is replayed, just as any other course's is.
 pub fn Level.course(self) -> Course {
+  claim result.desktop == @desktop
+
   run = run_text.read(@recorded) else panic("the run for {@desktop.name} can't be read")
   Course.solved_by(@desktop, run) else panic("the run for {@desktop.name} doesn't solve it")
 }

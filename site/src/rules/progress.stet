@@ -38,7 +38,7 @@ pub fn bests(runs: BestRuns) -> List<Course?> {
   levels.map(level => best_on(level.desktop, runs))
 }
 
-pub fn record(edit runs: BestRuns, solved: Course) {
+internal fn record(edit runs: BestRuns, solved: Course) {
   // The saved run is this one, unless the one that was there had fewer bounces.
   spec before = best_on(solved.desktop, old runs)
   claim best_on(solved.desktop, runs)

@@ -1,10 +1,10 @@
-import ./catalog { levels }
+import ./catalog { LevelIndex, levels }
 import ./course { Course }
 import ./desktop { Desktop }
 
 // What's being played: one of the twelve screens, a course from somewhere else, or a draft that
 // nobody has solved yet.
-pub type Stage = level(Int) | custom(Course) | trial(Desktop)
+pub type Stage = level(LevelIndex) | custom(Course) | trial(Desktop)
 
 pub fn Stage.course(self) -> Course? {
   match self {

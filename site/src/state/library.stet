@@ -1,6 +1,7 @@
 // What this browser remembers.
 import json { Json }
 import storage
+import ../rules/attempt { Attempt }
 import ../rules/course { Course }
 import ../rules/course_text
 import ../rules/progress
@@ -16,8 +17,8 @@ live course_texts = @saved.value.courses
 pub live bests = progress.bests(@best_runs)
 pub live courses = @course_texts.filter_map(text => course_text.read(text))
 
-pub fn record(solved: Course) {
-  @saved.change(it => progress.record(edit it.best_runs, solved))
+pub fn record(attempt: Attempt) {
+  if attempt.earns_progress() { @saved.change(it => attempt.add_to(edit it.best_runs)) }
 }
 
 pub fn keep(course: Course) {

@@ -1,9 +1,7 @@
 // The game that's on the screen, and the loop that drives it.
+import ../rules/attempt { Attempt }
 import ../rules/badge { Push }
 import ../rules/controls { Controls }
-import ../rules/course { Course }
-import ../rules/desktop { Desktop }
-import ../rules/game { Game }
 import ../rules/inventor
 import ../rules/pacer { Pacer }
 import ../rules/progress
@@ -16,32 +14,17 @@ import ./sound
 
 pub type Phase = ready | running | paused | over
 
-pub var stage = Stage.level(progress.first_unsolved(library.bests))
-pub var game = new_game(@stage.desktop())
+var attempt = Attempt(:level(progress.first_unsolved(library.bests)))
+pub live stage = @attempt.stage
+pub live game = @attempt.game
+pub live is_watching = @attempt.is_watching()
+pub live solved = @attempt.solved()
 pub live course = @stage.course()
 pub var phase = Phase.ready
 pub var controls = Controls()
 pub var pacer = Pacer()
 
-// The recorded run, while that's playing in place of the player.
-var demo: List<Push>? = none
-pub live is_watching = @demo is not none
-
-// The player's own solution, once they've hit a corner. One that they only watched doesn't count.
-pub live solved = if @game.is_won() and not @is_watching {
-  Course.solved_by(@stage.desktop(), @game.run)
-} else {
-  none
-}
-
-fn new_game(desktop: Desktop) -> Game {
-  Game.start(desktop) else panic("only a desktop with room for the badge is played")
-}
-
-pub fn load(to_play: Stage) {
-  @stage = to_play
-  restart()
-}
+pub fn load(to_play: Stage) { begin(Attempt(to_play)) }
 
 pub fn open(to_play: Stage) {
   load(to_play)
@@ -60,18 +43,18 @@ pub action open_surprise() {
   }
 }
 
-pub fn restart() {
-  @game = new_game(@stage.desktop())
+pub fn restart() { load(@stage) }
+
+fn begin(fresh: Attempt) {
+  @attempt = fresh
   @phase = :ready
-  @demo = none
   effects.clear()
   @controls = Controls()
   @pacer = Pacer()
 }
 
 pub fn watch() {
-  restart()
-  @demo = @course?.solution.run
+  begin(Attempt.watch(@stage))
   resume()
 }
 
@@ -117,10 +100,8 @@ task fly {
 }
 
 fn tick() {
-  if @game.is_over() { return }
-  push = if @demo is some(run) { run[@game.run.size] } else { @controls.next_push() }
   windows = @game.flight.windows
-  match @game.tick(push) {
+  match @attempt.tick(@controls.next_push()) {
     :nothing => {}
     :bounce => for spark in sparks_of(@game, windows) { effects.show(spark) }
     :corner(_) => sound.fanfare()
@@ -128,7 +109,7 @@ fn tick() {
 }
 
 fn finish() {
-  if @stage is :level(_) and @solved is some(solved) { library.record(solved) }
+  library.record(@attempt)
   @phase = :over
   @controls = Controls()
   @pacer = Pacer()

@@ -1,0 +1,89 @@
+// A game together with what it's a game of, and whose it is. They're kept in one value, so that a
+// corner can't be put down to another stage, or to a player who only watched.
+import ./badge { Push }
+import ./catalog { levels }
+import ./course { Course, solves }
+import ./flight { Contact }
+import ./game { Game }
+import ./progress { BestRuns, has_opened }
+import ./stage { Stage }
+
+pub type Attempt {
+  pub readonly stage: Stage,
+  pub readonly game: Game,
+  // The recorded run, if that's playing in place of the player.
+  demo: List<Push>?,
+}
+  claim @game.desktop == @stage.desktop()
+  claim if @demo is some(run) { solves(@game.desktop, run) and @game.run.is_prefix_of(run) }
+  // Nobody takes over a recorded run partway, or carries a game to another stage.
+  claim every method { @stage == old @stage and @demo == old @demo }
+
+pub fn Attempt.new(stage: Stage) -> Attempt {
+  claim result.stage == stage and result.game.run.is_empty() and not result.is_watching()
+
+  Attempt { stage, game: new_game(stage), demo: none }
+}
+
+// A draft has no recorded run, so it's left to the player.
+pub fn Attempt.watch(stage: Stage) -> Attempt {
+  claim result.stage == stage and result.game.run.is_empty()
+  claim result.is_watching() == (stage is not :trial(_))
+
+  Attempt { stage, game: new_game(stage), demo: stage.course()?.solution.run }
+}
+
+fn new_game(stage: Stage) -> Game {
+  Game.start(stage.desktop()) else panic("only a desktop with room for the badge is played")
+}
+
+pub fn Attempt.is_watching(self) -> Bool { @demo is not none }
+
+// `push` is what the player asks for, which a recorded run ignores.
+pub fn Attempt.tick(edit self, push: Push) -> Contact {
+  claim never panics
+  claim if old @game.is_over() {
+    @game == old @game
+  } else {
+    @game.run.size == old @game.run.size + 1
+  }
+
+  claim if not old @game.is_over() and not @is_watching() { @game.run == old @game.run + [push] }
+  claim if @is_watching() and @game.is_over() { @game.is_won() }
+
+  if @game.is_over() { return :nothing }
+  @game.tick(if @demo is some(run) { run[@game.run.size] } else { push })
+}
+
+// The player's own solution, once they've hit a corner. One that they only watched doesn't count.
+pub fn Attempt.solved(self) -> Course? {
+  claim (result is not none) == (@game.is_won() and not @is_watching())
+  claim if result is some(course) {
+    course.desktop == @stage.desktop() and course.solution.run == @game.run
+  }
+
+  if @game.is_won() and not @is_watching() {
+    Course.solved_by(@game.desktop, @game.run)
+  } else {
+    none
+  }
+}
+
+// Whether the player has hit the corner of one of the twelve screens.
+pub fn Attempt.earns_progress(self) -> Bool {
+  @stage is :level(_) and @game.is_won() and not @is_watching()
+}
+
+// This is the only way for the page to change the saved runs.
+pub fn Attempt.add_to(self, edit runs: BestRuns) {
+  // The player's corner on a screen opens the next. Nothing else opens one, and nothing shuts one.
+  claim if @stage is :level(index) and @game.is_won() and not @is_watching() {
+    every i in 0..levels.size {
+      has_opened(i, runs) == (has_opened(i, old runs) or i == index or i == index + 1)
+    }
+  } else {
+    identical(runs, old runs)
+  }
+
+  if @earns_progress() and @solved() is some(solved) { progress.record(edit runs, solved) }
+}
