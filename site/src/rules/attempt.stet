@@ -74,12 +74,27 @@ pub fn Attempt.earns_progress(self) -> Bool {
   @stage is :level(_) and @game.is_won() and not @is_watching()
 }
 
+// Where the player's corner leads, unless this is the last screen.
+pub fn Attempt.next_stage(self) -> Stage? {
+  claim if @stage is :level(level)
+      and level.index + 1 < levels.size
+      and @game.is_won()
+      and not @is_watching() {
+    result is some(:level(next)) and next.index == level.index + 1
+  } else {
+    result is none
+  }
+
+  :level(level) = @stage else return none
+  :level(try level.next(try @solved()))
+}
+
 // This is the only way for the page to change the saved runs.
 pub fn Attempt.add_to(self, edit runs: BestRuns) {
   // The player's corner on a screen opens the next. Nothing else opens one, and nothing shuts one.
-  claim if @stage is :level(index) and @game.is_won() and not @is_watching() {
+  claim if @stage is :level(level) and @game.is_won() and not @is_watching() {
     every i in 0..levels.size {
-      has_opened(i, runs) == (has_opened(i, old runs) or i == index or i == index + 1)
+      has_opened(i, runs) == (has_opened(i, old runs) or i == level.index or i == level.index + 1)
     }
   } else {
     identical(runs, old runs)

@@ -1,5 +1,7 @@
 import ./run_text
 
+fn first_screen() -> Stage { :level(progress.first_unsolved(progress.bests(BestRuns()))) }
+
 fn played_out(take attempt: Attempt, run: [Push]) -> Attempt {
   for push in run { _ = attempt.tick(push) }
   attempt
@@ -13,8 +15,9 @@ fn saved_by(attempt: Attempt) -> BestRuns {
 
 test "the player's corner on a screen is saved, but not a tick before it's hit" {
   run = levels[0].course().solution.run
-  expect saved_by(played_out(Attempt(:level(0)), run[..run.size - 1])).is_empty()
-  expect saved_by(played_out(Attempt(:level(0)), run)).get("Fresh Install") == run_text.write(run)
+  expect saved_by(played_out(Attempt(first_screen()), run[..run.size - 1])).is_empty()
+  expect saved_by(played_out(Attempt(first_screen()), run)).get("Fresh Install")
+    == run_text.write(run)
 }
 
 test "a screen's very desktop earns nothing as a link or a draft" {
@@ -26,7 +29,7 @@ test "a screen's very desktop earns nothing as a link or a draft" {
 }
 
 test "a recorded run goes its own way whatever is pressed, and earns nothing" {
-  attempt = played_out(Attempt.watch(:level(0)), List.filled(200, Push.taller))
+  attempt = played_out(Attempt.watch(first_screen()), List.filled(200, Push.taller))
   expect attempt.game == levels[0].course().solution
   expect attempt.solved() is none and saved_by(attempt).is_empty()
 }

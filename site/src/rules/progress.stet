@@ -1,5 +1,5 @@
 // How far the player has come. Only runs are saved, so every score and pattern comes from a replay.
-import ./catalog { levels }
+import ./catalog { LevelIndex, levels }
 import ./course { Course, solves }
 import ./desktop { Desktop }
 import ./run_text { is_run_text, meaning }
@@ -31,6 +31,8 @@ fn best_on(desktop: Desktop, runs: BestRuns) -> Course? {
 
 // The player's best solution of each screen, in order.
 pub fn bests(runs: BestRuns) -> List<Course?> {
+  claim never panics
+  claim terminates
   claim result.size == levels.size
   claim every i, best in result { (best is not none) == is_solved(levels[i].desktop, runs) }
   claim every i, best in result { best == best_on(levels[i].desktop, runs) }
@@ -70,22 +72,44 @@ internal fn record(edit runs: BestRuns, solved: Course) {
   runs[solved.desktop.name] = run_text.write(solved.solution.run)
 }
 
-pub fn is_unlocked(bests: [Course?], index: Size) -> Bool {
-  index == 0 or bests[index - 1] is not none or bests[index] is not none
+// A screen that the player may play. Only the three functions below make one, and a screen can't be
+// put on the page without one.
+pub type Unlocked { pub readonly index: LevelIndex }
+
+pub fn unlocked(bests: [Course?], index: LevelIndex) -> Unlocked? {
+  require bests.size == levels.size
+  claim (result is not none)
+    == (index == 0 or bests[index - 1] is not none or bests[index] is not none)
+  claim if result is some(level) { level.index == index }
+
+  if index > 0 and bests[index - 1] is none and bests[index] is none { return none }
+  Unlocked { index }
 }
 
 // Where play goes on from. With all of them solved, that's the first again.
-pub fn first_unsolved(bests: [Course?]) -> Int {
-  claim if bests.any(best => best is none) { bests[result] is none } else { result == 0 }
-  claim every i in 0..result { bests[i] is not none }
+pub fn first_unsolved(bests: [Course?]) -> Unlocked {
+  require bests.size == levels.size
+  claim if bests.any(best => best is none) {
+    bests[result.index] is none
+  } else {
+    result.index == 0
+  }
 
-  bests.find_where(best => best is none) else 0
+  claim every i in 0..result.index { bests[i] is not none }
+
+  Unlocked { index: bests.find_where(best => best is none) else 0 }
 }
 
-pub proof fn only_corners_unlock(runs: BestRuns, index: Size) {
-  require index < levels.size
-  claim is_unlocked(bests(runs), index) == has_opened(index, runs)
-  claim has_opened(first_unsolved(bests(runs)), runs)
+// A corner that has just been hit opens the next screen, even if it couldn't be saved.
+internal fn Unlocked.next(self, solved: Course) -> Unlocked? {
+  proved require solved.desktop == levels[@index].desktop
+
+  Unlocked { index: try LevelIndex.of(@index + 1) }
+}
+
+pub proof fn only_corners_unlock(runs: BestRuns, index: LevelIndex) {
+  claim (unlocked(bests(runs), index) is not none) == has_opened(index, runs)
+  claim has_opened(first_unsolved(bests(runs)).index, runs)
 }
 
 pub fn total_stars(bests: [Course?]) -> Int {

@@ -19,8 +19,9 @@ test "a solved screen opens just the next, and its stars are added up" {
   record(edit runs, after_laps(1))
   record(edit runs, levels[1].course())
   solved = bests(runs)
-  expect [0, 1, 2, 3, 11].map(i => is_unlocked(solved, i)) == [true, true, true, false, false]
-  expect first_unsolved(solved) == 2 and total_stars(solved) == 4
+  expect [0, 1, 2, 3, 11].map(i => unlocked(solved, i) is not none)
+    == [true, true, true, false, false]
+  expect first_unsolved(solved).index == 2 and total_stars(solved) == 4
 }
 
 test "a saved run that's damaged, or misses, is ignored and can be replaced" {
@@ -29,4 +30,10 @@ test "a saved run that's damaged, or misses, is ignored and can be replaced" {
   expect bests(runs).all(best => best is none)
   record(edit runs, after_laps(2))
   expect bests(runs)[0]?.solution.bounces == 25
+}
+
+test "with every screen solved, play goes on from the first" {
+  var runs = BestRuns()
+  for level in levels { record(edit runs, level.course()) }
+  expect first_unsolved(bests(runs)).index == 0 and total_stars(bests(runs)) == 36
 }

@@ -19,6 +19,7 @@ pub live stage = @attempt.stage
 pub live game = @attempt.game
 pub live is_watching = @attempt.is_watching()
 pub live solved = @attempt.solved()
+pub live next_stage = @attempt.next_stage()
 pub live course = @stage.course()
 pub var phase = Phase.ready
 pub var controls = Controls()

@@ -31,7 +31,7 @@ view Verdict() {
     <p>"The recorded run takes {@bounces}. Now it's your turn."</p>
   } else if play.game.corner is some(corner) {
     <h2>
-      if play.stage == :level(levels.size - 1) {
+      if play.stage is :level(level) and level.index == levels.size - 1 {
         "That was the last corner!"
       } else {
         "Perfect corner!"

@@ -105,14 +105,15 @@ action discard(course: Course) {
 
 view Patch(index: Int) {
   live course = levels[index].course()
-  live is_unlocked = progress.is_unlocked(library.bests, index)
+  live unlocked = progress.unlocked(library.bests, index)
+  live is_unlocked = @unlocked is not none
 
   <li>
     <button
       class="plain patch"
       aria-label="Play {@course.desktop.name}"
       disabled={not @is_unlocked}
-      on.click={play.open(:level(index))}
+      on.click={if @unlocked is some(level) { play.open(:level(level)) }}
     >
       if library.bests[index] is some(best) {
         <Cloth game={best.solution} number={index + 1} aria-hidden="true"/>

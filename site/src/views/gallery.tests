@@ -1,4 +1,5 @@
 import test_tabs { becomes_true, css, wait }
+import ../rules/catalog { levels }
 import ../helpers { open_muted, badge_center, win_first_screen }
 
 with test_tabs
@@ -55,4 +56,20 @@ test "a random desktop comes with a run that reaches its corner" {
   expect becomes_true(2s, () => tab.is_visible("Custom course"))
   tab.click("Show me")
   expect becomes_true(60s, () => tab.is_visible("That's one way to do it"))
+}
+
+test "the quilt opens just the screens that a saved corner is on, or is before" {
+  tab = open_muted("/#screens")
+
+  // The second and the fifth are solved. The eighth has the fifth's run, which doesn't solve it.
+  saved = [(1, 1), (4, 4), (7, 4)].map(
+    ((screen, run)) => "\"{levels[screen].desktop.name}\":\"{levels[run].recorded}\""
+  )
+  tab.store(:local, "hit-the-corner", "\{\"best_runs\":\{{saved.join(",")}}}")
+  for i, level in levels {
+    expect tab.is_enabled("Play {level.desktop.name}") == [0, 1, 2, 4, 5].has(i)
+  }
+
+  tab.click("Play Cascade")
+  expect tab.texts(css("hgroup")) == ["Screen 6 of 12 Cascade"]
 }

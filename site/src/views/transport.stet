@@ -77,7 +77,7 @@ view AfterPlay() {
 // Where a corner leads.
 view Onward(solved: Course) {
   match play.stage {
-    :level(_) if play.stage.next() is some(next) => <Go on.click={play.open(next)}>
+    :level(_) if play.next_stage is some(next) => <Go on.click={play.open(next)}>
       "Next screen"<Icon name={icons.arrow_right}/>
     </Go>
     :level(_) => <Go on.click={place.go(:screens)}>"See your quilt"</Go>
