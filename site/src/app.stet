@@ -1,9 +1,11 @@
 import site
 import widgets/toasts
 import widgets/tooltips
+import ./rules/attempt { Attempt }
 import ./state/commands
 import ./state/keys
 import ./state/place
+import ./state/play
 import ./state/sharing
 import ./views/editor { Editor }
 import ./views/gallery { Gallery }
@@ -13,6 +15,9 @@ import ./views/playing { Playing }
 import ./views/welcome { Welcome }
 
 const config = site.Config { base: "./" }
+
+// No key or click moves the badge. Only the frame loop does, at the pacer's rate.
+claim never uses Attempt.tick except [play.fly]
 
 task open_links {
   restart on place.linked_course

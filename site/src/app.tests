@@ -14,6 +14,22 @@ test "the badge waits for Start, and then goes 20 steps a second along its diago
   expect 60.0 <= x <= 60.7 and (x + y - 104.0).abs() < 0.001
 }
 
+test "the badge keeps its speed on any display, however the keys are hammered" {
+  tab = open_muted("/#play")
+  tab.set_frame_rate(each(30, 60, 144))
+  tab.click("Start")
+  wait(200ms)
+  (from, _) = badge_center(tab)
+  for _ in 0..10 {
+    for key in ["right", "up", "a", "s"] { tab.press(key) }
+    wait(200ms)
+  }
+
+  // It's read between frames, so it may be up to one frame behind at either end.
+  (to, _) = badge_center(tab)
+  expect (from - to - 40.0).abs() < 0.7
+}
+
 test "a tap is one notch, a held key goes all the way, and the shape stays" {
   tab = open_muted("/#play")
   tab.press("up")

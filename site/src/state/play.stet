@@ -101,6 +101,8 @@ task fly {
 }
 
 fn tick() {
+  claim Attempt.tick.calls.size == 1
+
   windows = @game.flight.windows
   match @attempt.tick(@controls.next_push()) {
     :nothing => {}
