@@ -13,6 +13,10 @@ pub type Controls { holds: List<Hold> = [], taps: List<Push> = [], ticks_held: I
 pub fn Controls.new() -> Controls { Controls {} }
 
 pub fn Controls.press(edit self, source: Str, push: Push) {
+  // The keyboard's own repeats add nothing.
+  claim @taps
+    == if (old @holds).any(hold => hold.source == source) { old @taps } else { old @taps + [push] }
+
   if @holds.any(hold => hold.source == source) { return }
 
   @holds.push(Hold { source, push })
@@ -20,12 +24,25 @@ pub fn Controls.press(edit self, source: Str, push: Push) {
   @ticks_held = 0
 }
 
-pub fn Controls.release(edit self, source: Str) { @holds.retain(hold => hold.source != source) }
+pub fn Controls.release(edit self, source: Str) {
+  claim @taps == old @taps
+  claim @holds == (old @holds).filter(hold => hold.source != source)
+
+  @holds.retain(hold => hold.source != source)
+}
 
 // If several keys are down, the latest one wins.
 pub fn Controls.held(self) -> Push { @holds.last()?.push else :rest }
 
 pub fn Controls.next_push(edit self) -> Push {
+  // Each tap is played once and in order, and nothing is asked for that isn't tapped or held.
+  claim if not (old @taps).is_empty() { [result] + @taps == old @taps }
+  claim if (old @taps).is_empty() {
+    @taps.is_empty() and (result == :rest or any hold in @holds { hold.push == result })
+  }
+
+  claim @holds == old @holds
+
   waited = @ticks_held - ticks_before_repeat
   @ticks_held += 1
   if not @taps.is_empty() { return @taps.remove(0) }

@@ -1,7 +1,7 @@
 // A desktop is a screen with windows on it, and a place for the badge to start from.
 import json { Json }
 import ./badge { Badge, max_stretch }
-import ./geometry { Corner, Rect }
+import ./geometry { Corner, Rect, screen_height, screen_width }
 
 // What a window shows. All of them are walls, but a pop-up closes when the badge bumps into it.
 pub table App | title: Str {
@@ -46,13 +46,41 @@ pub fn is_clear(rect: Rect, windows: [AppWindow]) -> Bool {
 
 // Whether the badge fits into a corner in any shape, once the pop-ups are out of the way.
 pub fn is_open(corner: Corner, windows: [AppWindow]) -> Bool {
+  // A corner that the badge could be in always glows, and is never called covered by the editor.
+  claim result == any badge: Badge { is_in(corner, badge, windows) }
+
   walls = windows.filter(window => window.app != :pop_up)
   for stretch in -max_stretch..=max_stretch {
     outline = Badge { x: 0, y: 0, heading: :down_right, stretch }.outline()
-    if is_clear(corner.tuck(outline), walls) { return true }
+    tucked = corner.tuck(outline)
+    spec there = Badge {
+      x: tucked.left - outline.left,
+      y: tucked.top - outline.top,
+      heading: :down_right,
+      stretch,
+    }
+
+    prove is_clear(tucked, walls) == is_in(corner, there, windows)
+    if is_clear(tucked, walls) { return true }
   }
 
   false
+}
+
+// Whether the badge is right in this corner, with nothing but pop-ups under it.
+pub spec fn is_in(corner: Corner, badge: Badge, windows: [AppWindow]) -> Bool {
+  outline = badge.outline()
+  (if corner is :top_left | :bottom_left {
+    outline.left == 0
+  } else {
+    outline.right == screen_width
+  })
+    and (if corner is :top_left | :top_right {
+      outline.top == 0
+    } else {
+      outline.bottom == screen_height
+    })
+    and every window in windows { window.app == :pop_up or not window.frame.overlaps(outline) }
 }
 
 test "a corner is open if just one shape fits, or if only a pop-up covers it" {
