@@ -82,6 +82,9 @@ pub table Problem | advice: Str {
 pub fn problem(draft: Desktop) -> Problem? {
   claim if result is none { is_clear(draft.start.sweep(), draft.windows) }
 
+  // Only a course with such a name can be read back once it's kept.
+  claim if result is none { is_fit_name(draft.name) }
+
   if not is_clear(draft.start.sweep(), draft.windows) { return :no_room }
   if not Corner.all.any(corner => is_open(corner, draft.windows)) { return :no_corner }
   if not is_fit_name(draft.name) { return :unnamed }
