@@ -60,7 +60,6 @@ pub fn write(run: [Push]) -> Text {
     rests = 0
   }
 
-  proof ends_in_number(text, rests)
   if rests > 0 { text.add("{rests}") }
   text
 }

@@ -47,6 +47,7 @@ pub fn threads_of(turns: [Point]) -> List<Thread> {
 
   var threads = List<Thread>(), seen = Set<(Point, Point)>()
   for i in reverse 1..turns.size {
+    // Each leg so far has a thread, because one is skipped only if another has the same ends.
     invariant every done in i..turns.size {
       any thread in threads { thread.joins(turns[done - 1], turns[done]) }
     }

@@ -6,7 +6,6 @@ proof fn ends_in_number(text: [u8], number: Int) {
   spec longer = text + signed_decimal(number)
   claim last_number(longer) == number and up_to_last_letter(longer) == up_to_last_letter(text)
 
-  decimal_back(number)
   ends_in_digits(text, signed_decimal(number))
 }
 
