@@ -5,7 +5,7 @@ import ./catalog { levels }
 import ./course { Course, solves }
 import ./flight { Contact }
 import ./game { Game }
-import ./progress { BestRuns, has_opened }
+import ./progress { BestRuns, has_opened, is_no_worse }
 import ./stage { Stage }
 
 pub type Attempt {
@@ -89,7 +89,8 @@ pub fn Attempt.next_stage(self) -> Stage? {
   :level(try level.next(try @solved()))
 }
 
-// This is the only way for the page to change the saved runs.
+// Saves the player's run, if it has earned that. `progress.record` is internal, so the page can't
+// call it for a course from anywhere else.
 pub fn Attempt.add_to(self, edit runs: BestRuns) {
   // The player's corner on a screen opens the next. Nothing else opens one, and nothing shuts one.
   claim if @stage is :level(level) and @game.is_won() and not @is_watching() {
@@ -99,6 +100,9 @@ pub fn Attempt.add_to(self, edit runs: BestRuns) {
   } else {
     identical(runs, old runs)
   }
+
+  // No best run is ever lost, or replaced by a worse one.
+  claim every i in 0..levels.size { is_no_worse(levels[i].desktop, old runs, runs) }
 
   if @earns_progress() and @solved() is some(solved) { progress.record(edit runs, solved) }
 }

@@ -16,6 +16,7 @@ pub fn Controls.press(edit self, source: Str, push: Push) {
   // The keyboard's own repeats add nothing.
   claim @taps
     == if (old @holds).any(hold => hold.source == source) { old @taps } else { old @taps + [push] }
+  claim every hold in @holds { (old @holds).has(hold) or hold == Hold { source, push } }
 
   if @holds.any(hold => hold.source == source) { return }
 

@@ -1,6 +1,6 @@
-// One attempt at a desktop, which records itself as it goes.
+// One game on a desktop, which records itself as it goes.
 import ./badge { Push }
-import ./desktop { Desktop }
+import ./desktop { Desktop, is_in }
 import ./flight { Contact, Flight }
 import ./geometry { Corner, Point }
 import ./laws { touches_two_walls }
@@ -29,6 +29,7 @@ pub type Game {
   // The game is won by the first corner, and goes no further.
   claim (@corner is not none) == hits_corner(@desktop, @run)
   claim every ticks in 0..@run.size { not hits_corner(@desktop, @run[..ticks]) }
+  claim if @corner is some(corner) { is_in(corner, @flight.badge, @flight.windows) }
 
 // Whether the badge is touching two of the screen's walls on the last tick of this run.
 pub spec fn hits_corner(desktop: Desktop, run: [Push]) -> Bool {

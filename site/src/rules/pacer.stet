@@ -24,6 +24,8 @@ pub fn Pacer.advance(edit self, frame_ms: F64) -> Int {
   total = @progress + frame_ms.clamp(0.0, longest_frame_ms) * F64(ticks_per_second) / 1000.0
   @progress = total - total.floor()
   ticks = total.floor().to_int() else panic("a frame's time is a number")
+
+  // The numbers are small, so each rounding is too.
   prove 0.0 <= total <= 7.0
   prove 0.0 <= total.floor() <= 7.0
   prove 0 <= ticks <= 7

@@ -19,11 +19,22 @@ pub spec fn has_opened(index: Int, runs: BestRuns) -> Bool {
   index == 0 or is_solved(levels[index - 1].desktop, runs) or is_solved(levels[index].desktop, runs)
 }
 
+// Whether a desktop that had a best run still has one, with no more bounces.
+pub spec fn is_no_worse(desktop: Desktop, before: BestRuns, after: BestRuns) -> Bool {
+  best = best_on(desktop, before) else return true
+  best_on(desktop, after) is some(kept) and kept.solution.bounces <= best.solution.bounces
+}
+
 // A saved run that doesn't solve its screen counts for nothing.
 fn best_on(desktop: Desktop, runs: BestRuns) -> Course? {
   claim never panics
+  claim terminates
   claim (result is not none) == is_solved(desktop, runs)
-  claim if result is some(best) { best.desktop == desktop }
+  claim if result is some(best) {
+    best.desktop == desktop
+      and runs.get(desktop.name) is some(text)
+      and best.solution.run == meaning(text)
+  }
 
   text = try runs.get(desktop.name)
   Course.solved_by(desktop, try run_text.read(text))
@@ -60,6 +71,7 @@ internal fn record(edit runs: BestRuns, solved: Course) {
     if solved.desktop == levels[won].desktop {
       every i in 0..levels.size {
         is_solved(levels[i].desktop, runs) == (i == won or is_solved(levels[i].desktop, old runs))
+          and is_no_worse(levels[i].desktop, old runs, runs)
       }
     }
   }
