@@ -39,42 +39,85 @@ Progress, courses and the draft are kept in the browser's storage.
 
 - The two walls of a corner are the screen's own. A nook made by a window just sends the badge back,
   as the very tip of a window does.
-- A tick is a step, then a stretch, then a bounce. A stretch is refused if it would wedge the badge,
-  as well as if it would push into a wall.
+- One wall turns the badge as a mirror does. If that would send it straight into another, it goes
+  back the way that it came.
+- A tick is a step, then a stretch, then a bounce. A stretch is refused if it would push into a wall,
+  or if it would wedge the badge, which means that the way it has to leave by is blocked too.
+- A screen is also open if its own corner has been hit, even if the run before it has been lost.
 - After ten minutes without a corner the screen goes to sleep, and that game is over.
 
 ## The rules, and how they're kept
 
-These are **proved**, for every desktop and everything that a player can press.
+### Proved
 
-- On each tick the badge moves exactly one step across and one step up or down, and it always has
-  room for the next.
-- No part of it is ever inside a window or off the screen.
-- Its shape changes only by the notch that was asked for, and does change if it has room to carry on
-  in that shape.
-- It turns exactly when something is in its way.
-- A game is won exactly when the badge touches two of the screen's walls on the same tick, and
-  nothing changes after that.
+These hold for every desktop and everything that a player can press. The rules of flight hold in a
+game on the page and in a replay, since each is proved to be one tick of the flight for each push.
+
+**The badge** (flight.stet, laws.stet, game.stet)
+
+- On each tick it moves exactly one step across and one step up or down, and it always has room for
+  the next. No part of it is ever inside a window or off the screen.
+- It's 12 by 12 as a square, and each notch trades two of height for two of width, up to four notches
+  either way.
+- Its shape changes only by the notch that was asked for. That notch is refused only at the end of
+  the range, or if the badge would be in a wall or wedged. So it's taken even if it brings the badge
+  up against a wall, or falls on the tick of a bounce.
+- It turns exactly when something is in its way, and leaves as "Where the brief was open" says.
+- A game is won exactly when it touches two of the screen's walls on the same tick. That corner is
+  the one named, and nothing changes afterward.
 - A window closes exactly when it's a pop-up that's in the badge's way.
-- Each bounce is counted and added to the path, and nothing is taken from the path.
+- The score is the number of times that it has turned, not counting the corner.
 
-**Every course has been solved.** That's checked on every call: the one function that makes a
-`Course` replays its run, and it's proved to give a course exactly when the run ends in a corner.
-The twelve screens, links, saved courses, saved scores and random desktops all come through it.
+**The weave** (weave.stet). A thread covers a step of the grid exactly when the badge has taken that
+step. The proof stops at the list of threads, and drawing them is only tested.
 
-These are **only tested**: the badge's size at each notch, and the test for two rectangles
-overlapping, which the claims take as given; which way the badge leaves a wall, and which corner is
-named; that there are 20 ticks a second at any usual frame rate; how keys and fingers become
-notches; the replay loop and the text of runs and links; par, stars and unlocking; the editor, the
-solver and the guide; and all that's drawn, including the weave. One page test plays all twelve
-screens from the keyboard. The sound is run by a test, but nothing checks what it sounds like, or
-how the animations look.
+**Courses** (course.stet, course_text.stet)
+
+- Every course has been solved. That's checked on every call: the one function that makes a `Course`
+  replays its run. It's proved to give a course exactly when the run, by the rules above, first hits
+  a corner on its last tick and within the time allowed. The twelve screens, links, saved courses,
+  saved scores and random desktops all come through it. That the twelve do pass is only tested.
+- A course whose name the editor would accept reads back from its link, or from its saved text, as
+  the same course.
+- Par and a run's stars are as "Playing" says.
+
+**Opening screens** (progress.stet, attempt.stet)
+
+- The player's corner on a screen opens the next, and no other new one. A game that's unfinished, has
+  gone to sleep or was only watched opens nothing, and nor does a link's course or a draft.
+- The screens on offer are the first, and each that has a saved run which solves it or the one
+  before. No game shuts a screen, or replaces a best run with one that has more bounces.
+- A screen can't be put on the page without an `Unlocked`, and only those rules make one.
+- The proof stops at the saved runs. That the page saves them when a game ends, and hands them to
+  these rules, is only tested. Someone who edits the browser's storage can put a solving run there.
+
+**Speed and aiming** (pacer.stet, controls.stet, desktop.stet, forecast.stet, app.stet)
+
+- The pacer gives a tick for every 50 ms, and gains or loses no time on any frame of up to a quarter
+  of a second. Only the frame loop moves the badge, which the compiler checks by Stet's experimental
+  model of pages. That the loop runs the ticks that the pacer gives is only tested.
+- The controls hand over each tap once and in order, and ask for nothing that isn't tapped or held.
+- A corner is counted as open, which is what makes it glow, exactly when the badge fits there in
+  some shape once the pop-ups are gone.
+- The guide is counted as on target exactly when its last landing is in a corner. That its landings
+  are where the badge will go is only tested.
+
+### Only tested
+
+- All that's drawn. The weave is read back from the page and the cloth, and compared with the badge's
+  path step by step. One page test plays all twelve screens from the keyboard.
+- Which keys and fingers ask for which notch, how a held key repeats, pausing, and storage.
+- That the time allowed is ten minutes, and the total of stars.
+- The editor, the solver, random desktops, near misses, and the threads' colors.
+
+The sound is run by a test, but nothing checks what it sounds like, or how the animations look.
 
 ## The code
 
 | In site/src | Is |
 |-|-|
 | rules/ | Plain types and functions, with the claims. Begin at flight.stet, game.stet and course.stet |
+| rules/proofs/ | The longer lemmas, which no build runs |
 | state/ | The page's vars, the frame loop, the keys, storage and sound |
 | views/ | The markup, with a style sheet beside each file that needs one |
 
