@@ -41,8 +41,8 @@ Progress, courses and the draft are kept in the browser's storage.
   as the very tip of a window does.
 - One wall turns the badge as a mirror does. If that would send it straight into another, it goes
   back the way that it came.
-- A tick is a step, then a stretch, then a bounce. A stretch is refused if it would push into a wall,
-  or if it would wedge the badge, which means that the way it has to leave by is blocked too.
+- A tick is a step, then a stretch, then a bounce. A stretch is refused if it would push into a
+  wall, or if it would wedge the badge, which means that the way it has to leave by is blocked too.
 - A screen is also open if its own corner has been hit, even if the run before it has been lost.
 - After ten minutes without a corner the screen goes to sleep, and that game is over.
 
@@ -57,8 +57,8 @@ game on the page and in a replay, since each is proved to be one tick of the fli
 
 - On each tick it moves exactly one step across and one step up or down, and it always has room for
   the next. No part of it is ever inside a window or off the screen.
-- It's 12 by 12 as a square, and each notch trades two of height for two of width, up to four notches
-  either way.
+- It's 12 by 12 as a square, and each notch trades two of height for two of width, up to four
+  notches either way.
 - Its shape changes only by the notch that was asked for. That notch is refused only at the end of
   the range, or if the badge would be in a wall or wedged. So it's taken even if it brings the badge
   up against a wall, or falls on the tick of a bounce.
@@ -83,8 +83,8 @@ step. The proof stops at the list of threads, and drawing them is only tested.
 
 **Opening screens** (progress.stet, attempt.stet)
 
-- The player's corner on a screen opens the next, and no other new one. A game that's unfinished, has
-  gone to sleep or was only watched opens nothing, and nor does a link's course or a draft.
+- The player's corner on a screen opens the next, and no other new one. A game that's unfinished,
+  has gone to sleep or was only watched opens nothing, and nor does a link's course or a draft.
 - The screens on offer are the first, and each that has a saved run which solves it or the one
   before. No game shuts a screen, or replaces a best run with one that has more bounces.
 - A screen can't be put on the page without an `Unlocked`, and only those rules make one.
@@ -104,8 +104,8 @@ step. The proof stops at the list of threads, and drawing them is only tested.
 
 ### Only tested
 
-- All that's drawn. The weave is read back from the page and the cloth, and compared with the badge's
-  path step by step. One page test plays all twelve screens from the keyboard.
+- All that's drawn. The weave is read back from the page and the cloth, and compared with the
+  badge's path step by step. One page test plays all twelve screens from the keyboard.
 - Which keys and fingers ask for which notch, how a held key repeats, pausing, and storage.
 - That the time allowed is ten minutes, and the total of stars.
 - The editor, the solver, random desktops, near misses, and the threads' colors.
