@@ -25,15 +25,16 @@ task open_links {
   if place.linked_course is some(code) { sharing.follow_link(code) }
 }
 
+fn key_down(event: KeyEvent) {
+  // A key that stretches the badge is never a shortcut too, whatever letter it types.
+  claim if play.press called { commands.carry_out never called }
+
+  keys.key_down(event)
+  commands.key_down(event)
+}
+
 view Page() {
-  <div
-    class="page dark"
-    on.keydown={
-      keys.key_down(event)
-      commands.key_down(event)
-    }
-    on.keyup={keys.key_up(event)}
-  >
+  <div class="page dark" on.keydown={key_down(event)} on.keyup={keys.key_up(event)}>
     <MenuBar/>
     match place.current {
       :welcome => <Welcome/>

@@ -30,7 +30,10 @@ fn commands_at(current: place.Place) -> List<Command<Order>> {
 }
 
 pub fn key_down(event: KeyEvent) {
-  order = @listener.press(event, @available) else return
+  if @listener.press(event, @available) is some(order) { carry_out(order) }
+}
+
+fn carry_out(order: Order) {
   match order {
     :pause => play.toggle()
     :restart => play.restart()
