@@ -24,6 +24,9 @@ A tap is one notch, a held key repeats, and the badge keeps its shape when you l
 line shows its next three walls, and turns gold when it ends in a corner. Windows are walls, and a
 pop-up closes when it's bumped.
 
+W, A, S and D are the keys in those places on any keyboard layout. If one of them types a shortcut's
+letter, as S's place types R on Colemak, it only stretches the badge.
+
 - **Screens** has twelve desktops, each opened by a corner on the one before. Par or better earns
   three stars, and up to twice par earns two. Your best run on each becomes a patch of a quilt.
 - **Show me** plays a course's recorded run, which earns nothing. Par is one and a half times that

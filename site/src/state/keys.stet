@@ -10,17 +10,19 @@ table push_for(code: Str) -> Push? {
   else                                         => none
 }
 
-pub fn key_down(event: KeyEvent) {
-  if place.current != :play or event.ctrl or event.alt or event.meta { return }
-  push = push_for(event.code) else return
+// Returns whether the key was one of these.
+pub fn key_down(event: KeyEvent) -> Bool {
+  if place.current != :play or event.ctrl or event.alt or event.meta { return false }
+  push = push_for(event.code) else return false
   event.prevent_default()
 
   // A key that's still down from the last game doesn't start the next one.
-  if event.repeat { return }
+  if event.repeat { return true }
   play.press(event.code, push)
 
   // Space then pauses, whichever button was clicked last.
   Window.focus("go")
+  true
 }
 
 pub fn key_up(event: KeyEvent) { play.release(event.code) }
