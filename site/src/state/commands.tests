@@ -37,3 +37,25 @@ test "the editor's shortcuts work, but not while its name is being typed" {
   tab.type("Course name", "warm?")
   expect tab.count(css(".window")) == 2 and tab.value("Course name") == "warm?"
 }
+
+test "P or M that's held down counts once" {
+  tab = open_muted("/#play")
+  tab.click("Start")
+  tab.key_down("p")
+  tab.key_repeat("p")
+  tab.key_up("p")
+  expect tab.is_visible("Resume")
+  tab.key_down("m")
+  tab.key_repeat("m")
+  tab.key_up("m")
+  expect tab.attribute("Sound", "aria-pressed") == "true"
+}
+
+test "Undo's keys go on undoing while they're held" {
+  tab = open_muted("/#make")
+  for _ in 0..3 { tab.click("Turn badge") }
+  tab.key_down("control")
+  tab.key_down("z")
+  for _ in 0..2 { tab.key_repeat("z") }
+  expect tab.is_disabled("Undo")
+}
