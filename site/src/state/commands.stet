@@ -30,6 +30,9 @@ fn commands_at(current: place.Place) -> List<Command<Order>> {
 }
 
 pub fn key_down(event: KeyEvent) {
+  // Holding a key down goes further back or forward in the editor, and does nothing else twice.
+  claim before carry_out(order) { not event.repeat or order is :undo | :redo }
+
   if @listener.press(event, @available) is some(order) { carry_out(order) }
 }
 
