@@ -33,7 +33,8 @@ pub fn key_down(event: KeyEvent) {
   // Holding a key down goes further back or forward in the editor, and does nothing else twice.
   claim before carry_out(order) { not event.repeat or order is :undo | :redo }
 
-  if @listener.press(event, @available) is some(order) { carry_out(order) }
+  order = @listener.press(event, @available) else return
+  if not event.repeat or order is :undo | :redo { carry_out(order) }
 }
 
 fn carry_out(order: Order) {
