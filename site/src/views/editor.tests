@@ -161,3 +161,30 @@ test "a saved course whose run doesn't solve it isn't listed" {
   )
   expect tab.texts(css(".shelf h2")) == ["B"]
 }
+
+// The shelf has a course named A, and one named B that has a window.
+fn open_with_courses() -> BrowserTab {
+  tab = open_muted("/#make")
+  tab.store(
+    :local,
+    "hit-the-corner",
+    `{"courses":["41.up_left-18-16-4..w10","42.up_left-18-16-4.music-40-10-60-30.w10"]}`,
+  )
+  tab
+}
+
+fn edit_copy_of(tab: BrowserTab, name: Str) {
+  tab.click("Screens")
+  tab.click("Edit a copy of {name}")
+}
+
+test "Undo brings back the draft that a copy replaced, with its name, and Redo the copy" {
+  tab = open_with_courses()
+  tab.type("Course name", "Masterpiece")
+  edit_copy_of(tab, "A")
+  tab.type("Course name", "A, harder")
+  tab.click("Undo")
+  expect tab.value("Course name") == "Masterpiece" and tab.count(css(".window")) == 2
+  tab.click("Redo")
+  expect tab.value("Course name") == "A, harder" and tab.count(css(".window")) == 0
+}
