@@ -188,3 +188,48 @@ test "Undo brings back the draft that a copy replaced, with its name, and Redo t
   tab.click("Redo")
   expect tab.value("Course name") == "A, harder" and tab.count(css(".window")) == 0
 }
+
+type Step = turn | nudge | add | copy_a | copy_b
+
+fn carry_out(tab: BrowserTab, step: Step) {
+  match step {
+    :turn => tab.click("Turn badge")
+    :nudge => tab.press_in("The badge", "down")
+    :add => {
+      tab.click("Add window")
+      tab.click(css("[role=menuitem]", text: "Music"))
+    }
+    :copy_a => edit_copy_of(tab, "A")
+    :copy_b => edit_copy_of(tab, "B")
+  }
+}
+
+fn saved_draft(tab: BrowserTab) -> Text {
+  tab.stored(:local, "hit-the-corner-draft") else panic("no draft is saved")
+}
+
+test "whichever step follows which, Undo and Redo pass through just the drafts that there were" {
+  set_time_limit(120s)
+  tab = open_with_courses()
+  tab.type("Course name", "Mine")
+  var drafts: List<Text> = [saved_draft(tab)]
+  for first in Step.all {
+    for second in Step.all {
+      for step in [first, second] {
+        carry_out(tab, step)
+        if saved_draft(tab) != drafts.last() { drafts.push(saved_draft(tab)) }
+      }
+    }
+  }
+
+  for draft in reverse drafts[..drafts.size - 1] {
+    tab.click("Undo")
+    expect saved_draft(tab) == draft
+  }
+
+  expect tab.is_disabled("Undo")
+  for draft in drafts[1..] {
+    tab.click("Redo")
+    expect saved_draft(tab) == draft
+  }
+}
