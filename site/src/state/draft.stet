@@ -10,7 +10,15 @@ live saved =
 pub live desktop = @saved.value
 pub live problem = drafting.problem(@desktop)
 
-pub var history = undo.History<Desktop>.new()
+// The number goes up whenever another draft takes this one's place.
+data Version { desktop: Desktop, draft_number: Int }
+
+var draft_number = 0
+var history = undo.History<Version>.new()
+live version = Version { desktop: @desktop, draft_number: @draft_number }
+pub live can_undo = @history.can_undo()
+pub live can_redo = @history.can_redo()
+
 pub var selected: Piece? = none
 
 // Undo mustn't erase what another tab has done, and the selected window may have gone.
@@ -28,7 +36,7 @@ pub fn change(make_change: fn(edit Desktop)) {
   var changed = copy @desktop
   make_change(edit changed)
   if changed == @desktop { return }
-  @history.record(@desktop)
+  @history.record(@version)
   @saved.set(changed)
 }
 
@@ -44,22 +52,27 @@ pub fn remove_selected() {
 }
 
 pub fn step_back() {
-  var restored = copy @desktop
+  var restored = copy @version
   if @history.undo(edit restored) { restore(restored) }
 }
 
 pub fn step_forward() {
-  var restored = copy @desktop
+  var restored = copy @version
   if @history.redo(edit restored) { restore(restored) }
 }
 
-fn restore(restored: Desktop) {
+// A draft keeps the name that was last typed for it.
+fn restore(restored: Version) {
+  name = if restored.draft_number == @draft_number { @desktop.name } else { restored.desktop.name }
+  @saved.set(Desktop { ..restored.desktop, name })
+  @draft_number = restored.draft_number
   @selected = none
-  @saved.set(Desktop { ..restored, name: @desktop.name })
 }
 
 // The draft that this replaces is one Undo away.
 pub fn start_from(other: Desktop) {
   @selected = none
+  if other == @desktop { return }
   change(it => it = other)
+  @draft_number += 1
 }

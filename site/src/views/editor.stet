@@ -63,7 +63,7 @@ view Tools() {
     <button
       class="key icon"
       aria-label="Undo"
-      disabled={not draft.history.can_undo()}
+      disabled={not draft.can_undo}
       on.click={draft.step_back()}
     >
       <Icon name={icons.undo_2}/>
@@ -71,7 +71,7 @@ view Tools() {
     <button
       class="key icon"
       aria-label="Redo"
-      disabled={not draft.history.can_redo()}
+      disabled={not draft.can_redo}
       on.click={draft.step_forward()}
     >
       <Icon name={icons.redo_2}/>
