@@ -233,3 +233,13 @@ test "whichever step follows which, Undo and Redo pass through just the drafts t
     expect saved_draft(tab) == draft
   }
 }
+
+test "a draft that isn't kept isn't lost to a click on Edit a copy" {
+  tab = open_with_courses()
+  tab.type("Course name", "Masterpiece")
+  tab.click("Screens")
+  tab.click("Edit a copy of A")
+  tab.reload()
+  tab.click("Make")
+  expect tab.value("Course name") == "Masterpiece" and tab.count(css(".window")) == 2
+}
