@@ -1,8 +1,11 @@
 import site
+import widgets/dialog
 import widgets/toasts
 import widgets/tooltips
 import ./rules/attempt { Attempt }
+import ./rules/drafting
 import ./state/commands
+import ./state/draft
 import ./state/keys
 import ./state/place
 import ./state/play
@@ -18,6 +21,11 @@ const config = site.Config { base: "./" }
 
 // No key or click moves the badge. Only the frame loop does, at the pacer's rate.
 claim never uses Attempt.tick except [play.fly]
+
+// The player's draft is replaced only if that loses nothing, or if they've agreed to it.
+claim before draft.start_from(_) {
+  drafting.is_spare returned true or dialog.confirm returned true
+}
 
 task open_links {
   restart on place.linked_course

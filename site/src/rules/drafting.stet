@@ -1,6 +1,7 @@
 // The changes that the editor makes to a desktop. A draft may be unsolvable, which is why it isn't
 // a course yet.
 import ./badge { Badge, Heading }
+import ./course { Course }
 import ./desktop {
   App, Desktop, is_clear, is_fit_name, is_open, max_windows, min_window_side, window,
 }
@@ -18,6 +19,11 @@ pub fn first_draft() -> Desktop {
     start: Badge { x: 16, y: 36, heading: :down_right },
     windows: [window(:notes, 0, 0, 26, 16), window(:paint, 42, 22, 26, 18)],
   }
+}
+
+// Whether nothing of the player's would be lost with this draft, since it's untouched or is kept.
+pub fn is_spare(draft: Desktop, kept: [Course]) -> Bool {
+  draft == first_draft() or kept.any(course => course.desktop == draft)
 }
 
 // The piece stops at the screen's edge.

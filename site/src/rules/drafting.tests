@@ -1,3 +1,5 @@
+import ./catalog { levels }
+
 type Change = move(u8, i8, i8) | resize(u8, i8, i8) | move_badge(i8, i8) | add(App) | turn
 
 test "whatever is done to a draft, it stays on the screen and the badge stays on even lines" (
@@ -47,4 +49,15 @@ test "a draft's problem is named" {
   expect problem(Desktop { ..draft, windows: [window(:notes, 22, 30, 10, 10)] }) == :no_room
   bars = [window(:notes, 0, 0, 96, 8), window(:files, 0, 52, 96, 8)]
   expect problem(Desktop { ..draft, windows: bars }) == :no_corner
+}
+
+test "a draft is spare only while it's untouched, or just like a course that's kept" {
+  kept = [levels[0].course(), levels[1].course()]
+  expect is_spare(first_draft(), []) and is_spare(levels[1].desktop, kept)
+  expect not is_spare(levels[2].desktop, kept)
+  for original in [first_draft(), levels[1].desktop] {
+    var turned = copy original
+    turn_badge(edit turned)
+    expect not is_spare(turned, kept) and not is_spare(Desktop { ..original, name: "Mine" }, kept)
+  }
 }
