@@ -33,7 +33,8 @@ letter, as S's place types R on Colemak, it only stretches the badge.
   run's bounces, rounded down, plus two.
 - **Make** is an editor. Drag a piece or move it with the arrow keys, and resize a window by its
   handle or with Shift and the arrows. Once you've solved your desktop, you can keep it and copy a
-  link that holds both the desktop and your run.
+  link that holds both the desktop and your run. There's one draft, so **Edit a copy** asks before
+  it replaces one that you haven't kept.
 - **Surprise me** makes up a desktop, and offers it once the solver's run has solved it.
 
 Progress, courses and the draft are kept in the browser's storage.

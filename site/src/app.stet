@@ -50,6 +50,7 @@ view Page() {
       :make => <Editor/>
     }
     if commands.is_help_open { <Help on.close={commands.close_help()}/> }
+    <dialog.ConfirmDialog/>
     <toasts.ToastList/>
     <tooltips.Tooltips/>
   </div>

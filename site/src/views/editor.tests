@@ -176,6 +176,7 @@ fn open_with_courses() -> BrowserTab {
 fn edit_copy_of(tab: BrowserTab, name: Str) {
   tab.click("Screens")
   tab.click("Edit a copy of {name}")
+  if tab.is_visible("Replace") { tab.click("Replace") }
 }
 
 test "Undo brings back the draft that a copy replaced, with its name, and Redo the copy" {
@@ -242,4 +243,21 @@ test "a draft that isn't kept isn't lost to a click on Edit a copy" {
   tab.reload()
   tab.click("Make")
   expect tab.value("Course name") == "Masterpiece" and tab.count(css(".window")) == 2
+}
+
+test "Edit a copy asks first only if the draft would be lost, and Cancel leaves it alone" {
+  tab = open_with_courses()
+  for name in ["A", "B"] {
+    tab.click("Screens")
+    tab.click("Edit a copy of {name}")
+    expect tab.value("Course name") == name
+  }
+
+  tab.click("Turn badge")
+  turned = saved_draft(tab)
+  tab.click("Screens")
+  tab.click("Edit a copy of A")
+  expect tab.is_visible("Replace your draft?")
+  tab.click("Cancel")
+  expect saved_draft(tab) == turned and tab.address() == "/#screens"
 }

@@ -1,11 +1,13 @@
 // The twelve screens, and the player's own courses. Each screen that's solved shows the cloth of
 // its best run, so they add up to a quilt.
 import icons { Icon }
+import widgets/dialog
 import widgets/toasts
 import ../rules/catalog { levels }
 import ../rules/course { Course }
 import ../rules/course_text
 import ../rules/desktop { Desktop }
+import ../rules/drafting
 import ../rules/progress
 import ../state/draft
 import ../state/library
@@ -74,10 +76,7 @@ view Kept(course: Course) {
           class="ghost icon small"
           aria-label="Edit a copy of {@name}"
           data-tip="Edit a copy"
-          on.click={
-            draft.start_from(course.desktop)
-            place.go(:make)
-          }
+          on.click={edit_copy(course)}
         >
           <Icon name={icons.pencil}/>
         </button>
@@ -92,6 +91,24 @@ view Kept(course: Course) {
       </span>
     </p>
   </li>
+}
+
+action edit_copy(course: Course) {
+  skip if running
+
+  if not drafting.is_spare(draft.desktop, library.courses) {
+    is_agreed = await dialog.confirm(
+      "Replace your draft?",
+      detail: "The desktop in the editor hasn't been kept. Undo can bring it back, but only until you close or reload this page.",
+      accept: "Replace",
+      is_destructive: true,
+    )
+
+    if not is_agreed { return }
+  }
+
+  draft.start_from(course.desktop)
+  place.go(:make)
 }
 
 action discard(course: Course) {
