@@ -48,6 +48,16 @@ test "a drag that's interrupted changes nothing" {
   expect paint_frame(tab) == [42.0, 22.0, 26.0, 18.0] and tab.is_disabled("Undo")
 }
 
+test "Escape calls off a resize by the handle" {
+  tab = open_muted("/#make")
+  tab.click(paint)
+  pull(tab, (68.0, 40.0), (78.0, 45.0))
+  expect paint_frame(tab) == [42.0, 22.0, 36.0, 23.0]
+  tab.press("escape")
+  tab.pointer_up()
+  expect paint_frame(tab) == [42.0, 22.0, 26.0, 18.0]
+}
+
 test "another tab's change in the middle of a drag isn't overwritten" {
   tab = open_muted("/#make")
   other = open_muted("/#make")
