@@ -58,6 +58,26 @@ test "Escape calls off a resize by the handle" {
   expect paint_frame(tab) == [42.0, 22.0, 26.0, 18.0]
 }
 
+test "whatever the pointer takes hold of, Escape lets go of it and the arrows then move it" {
+  (grip, moved) = each(
+    ((50.0, 30.0), ".app-paint"),
+    ((68.0, 40.0), ".app-paint"),
+    ((10.0, 10.0), ".app-notes"),
+    ((16.0, 36.0), ".logo"),
+  )
+
+  tab = open_muted("/#make")
+  tab.click(paint)
+  tab.focus(each(paint, "Course name", "Turn badge"))
+  left = number_in(tab, moved, "x")
+  pull(tab, grip, (grip.0 + 4.0, grip.1 + 4.0))
+  tab.press("escape")
+  tab.pointer_up()
+  expect tab.is_disabled("Undo")
+  tab.press("right")
+  expect number_in(tab, moved, "x") == left + if moved == ".logo" { 2.0 } else { 1.0 }
+}
+
 test "another tab's change in the middle of a drag isn't overwritten" {
   tab = open_muted("/#make")
   other = open_muted("/#make")
