@@ -9,5 +9,6 @@
   stroke: transparent;
   stroke-width: 3;
   filter: drop-shadow(0 0 0.3px #000);
+  outline: none;
   cursor: nwse-resize;
 }

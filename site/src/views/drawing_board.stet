@@ -97,11 +97,16 @@ pub view DrawingBoard() {
       on.pointerdown={grab(:body(:badge), event)}
     />
     if draft.selected is some(:window(index)) and @shown.windows.get(index) is some(window) {
+      // It takes the focus when it's pressed, as a piece does, so that the keys go on working.
       <circle
         class="handle"
         cx={window.frame.right}
         cy={window.frame.bottom}
         r="1.3"
+        tabindex="-1"
+        role="button"
+        aria-label="Resize window {index + 1}"
+        on.keydown={nudge(:window(index), event)}
         on.pointerdown={grab(:handle(index), event)}
         on.pointermove={}
       />
