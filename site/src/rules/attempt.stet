@@ -5,7 +5,7 @@ import ./catalog { levels }
 import ./course { Course, solves }
 import ./flight { Contact }
 import ./game { Game }
-import ./progress { BestRuns, has_opened, is_no_worse }
+import ./progress { BestRuns, has_best_within, has_opened, is_no_worse }
 import ./stage { Stage }
 
 pub type Attempt {
@@ -99,6 +99,11 @@ pub fn Attempt.add_to(self, edit runs: BestRuns) {
     }
   } else {
     identical(runs, old runs)
+  }
+
+  // The corner is never thrown away, even on a screen that was solved already, or on the last.
+  claim if @stage is :level(level) and @game.is_won() and not @is_watching() {
+    has_best_within(@game.bounces, levels[level.index].desktop, runs)
   }
 
   // No best run is ever lost, or replaced by a worse one.

@@ -25,6 +25,11 @@ pub spec fn is_no_worse(desktop: Desktop, before: BestRuns, after: BestRuns) -> 
   best_on(desktop, after) is some(kept) and kept.solution.bounces <= best.solution.bounces
 }
 
+// Whether a desktop has a best run with at most this many bounces.
+pub spec fn has_best_within(bounces: Int, desktop: Desktop, runs: BestRuns) -> Bool {
+  best_on(desktop, runs) is some(best) and best.solution.bounces <= bounces
+}
+
 // A saved run that doesn't solve its screen counts for nothing.
 fn best_on(desktop: Desktop, runs: BestRuns) -> Course? {
   claim never panics

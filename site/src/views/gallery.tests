@@ -73,3 +73,17 @@ test "the quilt opens just the screens that a saved corner is on, or is before" 
   tab.click("Play Cascade")
   expect tab.texts(css("hgroup")) == ["Screen 6 of 12 Cascade"]
 }
+
+test "a better run on a solved screen takes the place of the one that was saved" {
+  tab = open_muted("/#play")
+
+  // This is the recorded run, after one lap of 336 ticks and 11 bounces.
+  tab.store(:local, "hit-the-corner", `{"best_runs":{"Fresh Install":"341w3w3w3w118"}}`)
+  tab.click("Screens")
+  expect tab.texts(css(".quilt li p"))[0] == "Best 14, par 6"
+  tab.click("Play Fresh Install")
+  win_first_screen(tab)
+  tab.visit("/#screens")
+  tab.reload()
+  expect tab.texts(css(".quilt li p"))[0] == "Best 3, par 6"
+}
