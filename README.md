@@ -8,9 +8,28 @@ It's a page of HTML and SVG with no server, written in Stet. Stet's pages are ex
 one has been tried only in Chromium.
 
     stet run --watch    # serves it at http://127.0.0.1:8080
-    stet test           # runs the tests
+    stet test           # runs the tests, and with --scripts the one in test/ too
     stet prove          # proves the claims
     stet release        # writes the site to site/dist, which works from any folder of a host
+
+## Questions for the owner
+
+The brief doesn't settle these. Changing any of the first three can stop saved runs and shared links
+from solving their desktops. A run is written as in run_text.stet.
+
+1. **Should a pop-up close if it only blocks a mirror bounce?** Today the badge goes straight back,
+   and that pop-up stays open. On screen 7, `tttt4wwwwtttt12wwwwww22t` ends that way.
+2. **Should a wedging stretch be taken if another diagonal is free?** Today it's refused, though the
+   new shape would fit. On screen 2, `32ttt` loses its last tap.
+3. **Should a nook made by a window count as a corner?** The brief says "two walls", and windows are
+   walls. Today only the screen's four corners count.
+4. **Should a corner glow if the badge fits there but can't get there?** Today it does, as at the
+   end of a long slot that's four high. That can happen in a custom course, but not on the twelve
+   screens. The alternative is to search for a path.
+5. **Should a solved course be kept without asking?** Today a draft's solving run is lost to Play
+   again, R or a reload unless Keep course is pressed first, and a random desktop is lost to a reload.
+6. **Should the shortcuts go by place, as W, A, S and D do?** Today they go by letter, so Colemak
+   has no key for Restart, and a Cyrillic layout has no P, R or M. The buttons still work.
 
 ## Playing
 
@@ -90,8 +109,11 @@ step. The proof stops at the list of threads, and drawing them is only tested.
 - The player's corner on a screen opens the next, and no other new one. A game that's unfinished,
   has gone to sleep or was only watched opens nothing, and nor does a link's course or a draft.
 - The screens on offer are the first, and each that has a saved run which solves it or the one
-  before. No game shuts a screen, or replaces a best run with one that has more bounces.
-- A screen can't be put on the page without an `Unlocked`, and only those rules make one.
+  before. No game shuts a screen.
+- After the player's corner, that screen's best run has no more bounces than this run had, or than
+  its best had before.
+- A screen can be played for progress only with an `Unlocked`, and only those rules make one. A link
+  can hold a copy of any screen's desktop, which earns nothing.
 - The proof stops at the saved runs. That the page saves them when a game ends, and hands them to
   these rules, is only tested. Someone who edits the browser's storage can put a solving run there.
 
@@ -106,13 +128,21 @@ step. The proof stops at the list of threads, and drawing them is only tested.
 - The guide is counted as on target exactly when its last landing is in a corner. That its landings
   are where the badge will go is only tested.
 
+**Keys and the draft** (app.stet, commands.stet). These rest on that model of pages too.
+
+- A key that stretches the badge never runs a shortcut as well. Of the shortcuts, only Undo and Redo
+  repeat while they're held.
+- Edit a copy replaces the draft only if the player agrees, or it's found to be untouched or already
+  kept. Finding that out is only tested.
+
 ### Only tested
 
 - All that's drawn. The weave is read back from the page and the cloth, and compared with the
   badge's path step by step. One page test plays all twelve screens from the keyboard.
-- Which keys and fingers ask for which notch, how a held key repeats, pausing, and storage.
+- Which keys and fingers ask for which notch, how a held key repeats, pausing, and storage. A script
+  in test/ tries a Colemak key in Chromium.
 - That the time allowed is ten minutes, and the total of stars.
-- The editor, the solver, random desktops, near misses, and the threads' colors.
+- The editor and its Undo, the solver, random desktops, near misses, and the threads' colors.
 
 The sound is run by a test, but nothing checks what it sounds like, or how the animations look.
 
