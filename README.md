@@ -27,7 +27,7 @@ from solving their desktops. A run is written as in run_text.stet.
    end of a long slot that's four high. That can happen in a custom course, but not on the twelve
    screens. The alternative is to search for a path.
 5. **Should a solved course be kept without asking?** Today a draft's solving run is lost to Play
-   again, R or a reload unless Keep course is pressed first, and a random desktop is lost to a reload.
+   again, R or a reload unless Keep course is pressed first. A reload loses a random desktop too.
 6. **Should the shortcuts go by place, as W, A, S and D do?** Today they go by letter, so Colemak
    has no key for Restart, and a Cyrillic layout has no P, R or M. The buttons still work.
 
