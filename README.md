@@ -12,25 +12,6 @@ one has been tried only in Chromium.
     stet prove          # proves the claims
     stet release        # writes the site to site/dist, which works from any folder of a host
 
-## Questions for the owner
-
-The brief doesn't settle these. Changing any of the first three can stop saved runs and shared links
-from solving their desktops. A run is written as in run_text.stet.
-
-1. **Should a pop-up close if it only blocks a mirror bounce?** Today the badge goes straight back,
-   and that pop-up stays open. On screen 7, `tttt4wwwwtttt12wwwwww22t` ends that way.
-2. **Should a wedging stretch be taken if another diagonal is free?** Today it's refused, though the
-   new shape would fit. On screen 2, `32ttt` loses its last tap.
-3. **Should a nook made by a window count as a corner?** The brief says "two walls", and windows are
-   walls. Today only the screen's four corners count.
-4. **Should a corner glow if the badge fits there but can't get there?** Today it does, as at the
-   end of a long slot that's four high. That can happen in a custom course, but not on the twelve
-   screens. The alternative is to search for a path.
-5. **Should a solved course be kept without asking?** Today a draft's solving run is lost to Play
-   again, R or a reload unless Keep course is pressed first. A reload loses a random desktop too.
-6. **Should the shortcuts go by place, as W, A, S and D do?** Today they go by letter, so Colemak
-   has no key for Restart, and a Cyrillic layout has no P, R or M. The buttons still work.
-
 ## Playing
 
 | To | Press |
@@ -44,7 +25,8 @@ line shows its next three walls, and turns gold when it ends in a corner. Window
 pop-up closes when it's bumped.
 
 W, A, S and D are the keys in those places on any keyboard layout. If one of them types a shortcut's
-letter, as S's place types R on Colemak, it only stretches the badge.
+letter, as S's place types R on Colemak, it only stretches the badge. The shortcuts go by letter, so
+Colemak has no key for Restart, and a Cyrillic layout has no P, R or M. The buttons serve there.
 
 - **Screens** has twelve desktops, each opened by a corner on the one before. Par or better earns
   three stars, and up to twice par earns two. Your best run on each becomes a patch of a quilt.
@@ -60,12 +42,17 @@ Progress, courses and the draft are kept in the browser's storage.
 
 ## Where the brief was open
 
-- The two walls of a corner are the screen's own. A nook made by a window just sends the badge back,
-  as the very tip of a window does.
+Changing any of the first three can stop saved runs and shared links from solving their desktops.
+
+- The two walls of a corner are the screen's own. A nook made by a window isn't a corner, and just
+  sends the badge back, as the very tip of a window does.
 - One wall turns the badge as a mirror does. If that would send it straight into another, it goes
-  back the way that it came.
+  back the way that it came. A pop-up that only blocks the mirror bounce stays open.
 - A tick is a step, then a stretch, then a bounce. A stretch is refused if it would push into a
   wall, or if it would wedge the badge, which means that the way it has to leave by is blocked too.
+  That holds even if another diagonal is free.
+- A corner glows if the badge fits there, whether or not it can get there. So a custom course can
+  have a glowing corner that's out of reach, as at the end of a long slot that's four high.
 - A screen is also open if its own corner has been hit, even if the run before it has been lost.
 - After ten minutes without a corner the screen goes to sleep, and that game is over.
 
