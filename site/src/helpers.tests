@@ -49,3 +49,25 @@ pub fn open_muted(address: Str, browser: Str = "tab") -> BrowserTab {
   tab.visit(address)
   tab
 }
+
+pub fn move_badge(tab: BrowserTab, key: Str, times: Int = 1) {
+  tab.focus("The badge")
+  for _ in 0..times { tab.press(key) }
+}
+
+// Opens the editor on the slope, which is the first draft with its badge near the bottom right.
+pub fn make_slope() -> BrowserTab {
+  tab = open_muted("/#make")
+  tab.set_frame_rate(4)
+  move_badge(tab, "right", times: 32)
+  move_badge(tab, "down", times: 4)
+  tab
+}
+
+// On the slope, two quick taps of the up arrow hit the top right corner.
+pub fn win_in_three(tab: BrowserTab) {
+  tab.press("up")
+  tab.press("up")
+  wait(5s)
+  expect tab.texts(css(".verdict p")) == ["Top right, after 3 bounces."]
+}
