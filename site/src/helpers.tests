@@ -71,3 +71,10 @@ pub fn win_in_three(tab: BrowserTab) {
   wait(5s)
   expect tab.texts(css(".verdict p")) == ["Top right, after 3 bounces."]
 }
+
+// On the slope, the badge goes straight into the bottom right corner if it's left alone.
+pub fn win_in_none(tab: BrowserTab) {
+  tab.click("Start")
+  wait(2s)
+  expect tab.texts(css(".verdict p")) == ["Bottom right, after 0 bounces."]
+}
