@@ -28,6 +28,16 @@ pub type Windows = List<AppWindow> where it.size <= max_windows
 pub data Desktop { name: Text, start: Badge, windows: Windows }
 pub Desktop is Json
 
+// The name makes no difference, and nor does the order in which the windows were added.
+pub fn Desktop.is_same_as(self, other: Desktop) -> Bool {
+  claim result == (@start == other.start and is_permutation(@windows, other.windows))
+
+  @start == other.start
+    and (@windows + other.windows).all(
+      window => @windows.count(it => it == window) == other.windows.count(it => it == window)
+    )
+}
+
 pub fn is_fit_name(name: Str) -> Bool {
   not name.is_blank() and name.char_count() <= max_name_length
 }
