@@ -38,7 +38,18 @@ Colemak has no key for Restart, and a Cyrillic layout has no P, R or M. The butt
   it replaces one that you haven't kept.
 - **Surprise me** makes up a desktop, and offers it once the solver's run has solved it.
 
-Progress, courses and the draft are kept in the browser's storage.
+The editor remembers one solving run, from the moment of a trial's corner:
+
+- Another trial's corner replaces it if it's on a different desktop, or has fewer bounces. Desktops
+  are the same if their windows and the badge's start are, whatever their names, and whatever order
+  the windows were added in. Corners on screens and courses leave it alone.
+- While the draft is the desktop that it solved, the editor says so, and offers **Keep course**, or
+  **Copy link** if that run is kept under that name.
+- Keep course, there or after a trial's corner, keeps the remembered run under the name that the
+  draft has now, which has to be one that Solve it accepts. It never changes a course that's kept.
+  If another tab has since solved a different desktop, a trial's ending keeps its own run.
+
+Progress, courses, the draft and its run are kept in the browser's storage.
 
 ## Where the brief was open
 
@@ -90,6 +101,15 @@ step. The proof stops at the list of threads, and drawing them is only tested.
 - A course whose name the editor would accept reads back from its link, or from its saved text, as
   the same course.
 - Par and a run's stars are as "Playing" says.
+
+**The remembered run** (remembered_run.stet)
+
+- Only the player's corner in a trial changes it, exactly as "Playing" says. So it never gives way to
+  a worse run on the same desktop.
+- The draft is counted as solved exactly when it's the same desktop as that run's. The course on offer
+  is then that very draft, with that run, which solves it.
+- The proof stops at those rules. That the page saves the run at the corner, and what its buttons
+  offer and keep, is only tested. That a kept course's name will do is checked on every call.
 
 **Opening screens** (progress.stet, attempt.stet)
 

@@ -43,6 +43,11 @@ pub proof fn every_win_is_a_course(game: Game) {
   claim (Course.solved_by(game.desktop, game.run) is not none) == game.is_won()
 }
 
+// Whether the two have the same desktop and the same run, whatever they're named.
+pub fn Course.is_same_as(self, other: Course) -> Bool {
+  @desktop.is_same_as(other.desktop) and @solution.run == other.solution.run
+}
+
 // A recorded run is usually close to perfect, so par allows half as many bounces again, and two
 // more.
 pub fn Course.par(self) -> Int {

@@ -1,14 +1,25 @@
 // The desktop that's in the editor. Each change is saved at once, and can be undone.
 import storage
 import extra/undo
+import ../rules/course { Course }
 import ../rules/desktop { App, Desktop }
 import ../rules/drafting { Piece }
+import ../rules/remembered_run
+import ./library
 
 live saved =
   storage.slot("hit-the-corner-draft", drafting.first_draft(), on.outside_change: forget())
 
 pub live desktop = @saved.value
 pub live problem = drafting.problem(@desktop)
+pub live solved = remembered_run.course_for(@desktop, library.remembered)
+
+// What Keep course keeps after a trial's corner. That's the remembered run, unless another tab has
+// since put some other desktop's in its place.
+pub fn course_after(corner: Course) -> Course? {
+  best = remembered_run.after_corner(library.remembered, corner)
+  remembered_run.course_for(Desktop { ..corner.desktop, name: @desktop.name }, best)
+}
 
 // The number goes up whenever another draft takes this one's place.
 data Version { desktop: Desktop, draft_number: Int }

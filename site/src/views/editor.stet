@@ -6,6 +6,7 @@ import ../rules/drafting
 import ../state/draft
 import ../state/play
 import ./drawing_board { DrawingBoard }
+import ./keeping { KeepOrShare }
 import ./monitor { Marquee, Monitor }
 
 pub view Editor() {
@@ -32,13 +33,17 @@ pub view Editor() {
         </button>
       }
     </Monitor>
-    <p class="hint" class.problem={draft.problem is not none} role="status">
-      if draft.problem is some(problem) {
-        {problem.advice}
-      } else {
-        "Drag the windows and the badge. A course can be kept once you've hit one of its corners."
-      }
-    </p>
+    <div class="standing">
+      <p class="hint" role="status">
+        if draft.solved is some(course) {
+          "Solved in {course.solution.bounces.with_noun("bounce", "bounces")}. "
+        } else if draft.problem is none {
+          "Drag the windows and the badge. A course can be kept once you've hit one of its corners."
+        }
+        if draft.problem is some(problem) { <span class="problem">{problem.advice}</span> }
+      </p>
+      if draft.solved is some(course) { <KeepOrShare course={course}/> }
+    </div>
   </main>
 }
 

@@ -1,12 +1,11 @@
 // The buttons that start and stop a game, and that lead on from it.
 import icons { Icon }
-import widgets/toasts
 import ../rules/course { Course }
-import ../state/library
+import ../state/draft
 import ../state/place
 import ../state/play
-import ../state/sharing
 import ./cloth
+import ./keeping { KeepOrShare }
 
 pub view Transport() {
   <div class="keys">
@@ -90,26 +89,12 @@ view Onward(solved: Course) {
       >
         <Icon name={icons.dices}/>
       </button>
-      <KeepOrShare course={course}/>
+      <KeepOrShare course={course} autofocus/>
     }
-    :trial(_) => <KeepOrShare course={solved}/>
+    :trial(_) => if draft.course_after(solved) is some(course) {
+      <KeepOrShare course={course} autofocus/>
+    }
   }
-}
-
-view KeepOrShare(course: Course) {
-  if library.courses.has(course) {
-    <Go on.click={sharing.copy_link(course)}><Icon name={icons.link}/>"Copy link"</Go>
-  } else {
-    <Go on.click={keep(course)}><Icon name={icons.bookmark}/>"Keep course"</Go>
-  }
-}
-
-fn keep(course: Course) {
-  library.keep(course)
-  toasts.show(
-    "“{course.desktop.name}” is now under Screens, with a par of {course.par()}.",
-    kind: :success,
-  )
 }
 
 view Go(children: view(), ...button) {<button class="key go" autofocus ...>children()</button>}
