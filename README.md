@@ -35,7 +35,7 @@ Colemak has no key for Restart, and a Cyrillic layout has no P, R or M. The butt
 - **Make** is an editor. Drag a piece or move it with the arrow keys, and resize a window by its
   handle or with Shift and the arrows. Once you've solved your desktop, you can keep it and copy a
   link that holds both the desktop and your run. There's one draft, so **Edit a copy** asks before
-  it replaces one that you haven't kept.
+  it replaces one that you haven't kept, or whose remembered run isn't kept under any name.
 - **Surprise me** makes up a desktop, and offers it once the solver's run has solved it.
 
 The editor remembers one solving run, from the moment of a trial's corner:
@@ -139,8 +139,9 @@ step. The proof stops at the list of threads, and drawing them is only tested.
 
 - A key that stretches the badge never runs a shortcut as well. Of the shortcuts, only Undo and Redo
   repeat while they're held.
-- Edit a copy replaces the draft only if the player agrees, or it's found to be untouched or already
-  kept. Finding that out is only tested.
+- Edit a copy replaces the draft only if the player agrees, or it's found to be spare. It's never
+  found so while it's solved by a remembered run that isn't kept. That a spare draft is also untouched
+  or kept, and that the page asks about the right draft and run, is only tested.
 
 ### Only tested
 

@@ -21,8 +21,21 @@ pub fn first_draft() -> Desktop {
   }
 }
 
-// Whether nothing of the player's would be lost with this draft, since it's untouched or is kept.
-pub fn is_spare(draft: Desktop, kept: [Course]) -> Bool {
+// Whether nothing of the player's would be lost with this draft, since it's untouched or is kept,
+// and so is any remembered run that solves it.
+pub fn is_spare(draft: Desktop, remembered: Course?, kept: [Course]) -> Bool {
+  claim if result and remembered is some(solved) and solved.desktop.is_same_as(draft) {
+    any course in kept {
+      course.desktop.is_same_as(solved.desktop) and course.solution.run == solved.solution.run
+    }
+  }
+
+  if remembered is some(solved)
+      and solved.desktop.is_same_as(draft)
+      and not kept.any(course => course.is_same_as(solved)) {
+    return false
+  }
+
   draft == first_draft() or kept.any(course => course.desktop == draft)
 }
 

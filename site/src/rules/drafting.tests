@@ -1,4 +1,5 @@
 import ./catalog { levels }
+import ./solver
 
 type Change = move(u8, i8, i8) | resize(u8, i8, i8) | move_badge(i8, i8) | add(App) | turn
 
@@ -53,11 +54,21 @@ test "a draft's problem is named" {
 
 test "a draft is spare only while it's untouched, or just like a course that's kept" {
   kept = [levels[0].course(), levels[1].course()]
-  expect is_spare(first_draft(), []) and is_spare(levels[1].desktop, kept)
-  expect not is_spare(levels[2].desktop, kept)
+  expect is_spare(first_draft(), none, []) and is_spare(levels[1].desktop, none, kept)
+  expect not is_spare(levels[2].desktop, none, kept)
   for original in [first_draft(), levels[1].desktop] {
     var turned = copy original
     turn_badge(edit turned)
-    expect not is_spare(turned, kept) and not is_spare(Desktop { ..original, name: "Mine" }, kept)
+    expect not is_spare(turned, none, kept)
+      and not is_spare(Desktop { ..original, name: "Mine" }, none, kept)
   }
+}
+
+test "even an untouched draft isn't spare while a run that solves it is kept under no name" {
+  draft = first_draft()
+  run = solver.solve(draft, 5000) else panic("the first draft can be solved")
+  solved = Course.solved_by(draft, run)
+  renamed = Course.solved_by(Desktop { ..draft, name: "Mine" }, run) else panic("it's solved")
+  expect not is_spare(draft, solved, [])
+  expect is_spare(draft, solved, [renamed]) and is_spare(draft, levels[0].course(), [])
 }

@@ -96,10 +96,10 @@ view Kept(course: Course) {
 action edit_copy(course: Course) {
   skip if running
 
-  if not drafting.is_spare(draft.desktop, library.courses) {
+  if not drafting.is_spare(draft.desktop, library.remembered, library.courses) {
     is_agreed = await dialog.confirm(
       "Replace your draft?",
-      detail: "The desktop in the editor hasn't been kept. Undo can bring it back, but only until you close or reload this page.",
+      detail: "The desktop in the editor, or your run on it, hasn't been kept. Undo can bring the draft back, but only until you close or reload this page.",
       accept: "Replace",
       is_destructive: true,
     )

@@ -92,6 +92,30 @@ test "a corner on another desktop replaces a better run" {
   expect badge_center(tab) == (80.0, 44.0) and not has_offer(tab)
 }
 
+test "Edit a copy asks first if the draft is kept, but its remembered run isn't" {
+  tab = make_slope()
+  for name in ["Slope", "Shifted"] {
+    if name == "Shifted" { shift(tab) }
+    tab.type("Course name", name)
+    tab.click("Solve it")
+    win_in_three(tab)
+    tab.click("Keep course")
+    tab.click("Make")
+  }
+
+  tab.click("Solve it")
+  win_in_none(tab)
+  tab.click("Screens")
+  tab.click("Edit a copy of Slope")
+  expect tab.is_visible("Replace your draft?")
+  tab.click("Cancel")
+  tab.click("Make")
+  tab.click("Keep course")
+  expect shelf(tab) == ["Slope Par 6", "Shifted Par 6", "Shifted Par 2"]
+  tab.click("Edit a copy of Slope")
+  expect tab.value("Course name") == "Slope" and not has_offer(tab)
+}
+
 test "a trial's ending keeps the desktop that was solved, under the name that the draft has now" {
   tab = make_slope()
   tab.click("Solve it")
