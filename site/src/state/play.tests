@@ -1,6 +1,6 @@
 // What a reload comes back to.
-import test_tabs { css, wait }
-import ../helpers { badge_center, make_slope }
+import test_tabs { BrowserTab, becomes_true, css, wait }
+import ../helpers { badge_center, make_slope, number_in, open_muted }
 
 with test_tabs
 
@@ -15,4 +15,53 @@ test "a reload during a trial comes back to that trial, waiting at its start" {
   wait(1s)
   expect tab.texts(css(".marquee")) == ["Trial run My Desktop Bounces 0"]
   expect badge_center(tab) == (80.0, 44.0) and tab.is_focused("Start")
+}
+
+type Way = trial | surprise | kept | link | screen
+
+fn open_by(tab: BrowserTab, way: Way) {
+  tab.click(if way == :trial { "Make" } else { "Screens" })
+  match way {
+    :trial => tab.click("Solve it")
+    :surprise => {
+      tab.click("Surprise me")
+      expect becomes_true(10s, () => tab.is_visible("Custom course"))
+    }
+    :kept => tab.click("Play B")
+    :link => tab.visit("/#course-41.up_left-18-16-4..w10")
+    :screen => tab.click("Play Fresh Install")
+  }
+}
+
+// The heading with its score, and where the badge and each window are.
+fn picture(tab: BrowserTab) -> (Text, List<F64>) {
+  var places = List<F64>()
+  for n in 1..=tab.count(css(".screen > svg")) {
+    for name in ["x", "y", "width", "height"] {
+      places.push(number_in(tab, ".screen > svg:nth-of-type({n})", name))
+    }
+  }
+
+  (tab.texts(css(".marquee")).join(""), places)
+}
+
+test "however a desktop was opened, and whatever was played before, a reload comes back to it" {
+  set_time_limit(120s)
+  tab = open_muted("/#screens")
+  tab.store(:local, "hit-the-corner", `{"courses":["42.up_left-18-16-4.music-40-10-60-30.w10"]}`)
+  earlier = each(Way.all)
+  for way in Way.all {
+    open_by(tab, earlier)
+    open_by(tab, way)
+    at_start = picture(tab)
+    for _ in 0..2 {
+      tab.click("Start")
+      wait(200ms)
+      tab.reload()
+      expect picture(tab) == at_start
+    }
+  }
+
+  tab.click("Screens")
+  expect tab.texts(css(".shelf h2")) == ["B"]
 }
