@@ -51,6 +51,10 @@ The editor remembers one solving run, from the moment of a trial's corner:
 
 Progress, courses, the draft and its run are kept in the browser's storage.
 
+A reload of the playing page comes back to that tab's trial, random desktop or kept course, waiting
+at its start. A link comes back for as long as it's in the address. After any other reload, play goes
+on from the first unsolved screen.
+
 ## Where the brief was open
 
 Changing any of the first three can stop saved runs and shared links from solving their desktops.
@@ -110,6 +114,9 @@ step. The proof stops at the list of threads, and drawing them is only tested.
   is then that very draft, with that run, which solves it.
 - The proof stops at those rules. That the page saves the run at the corner, and what its buttons
   offer and keep, is only tested. That a kept course's name will do is checked on every call.
+
+**Reloads** (bookmark.stet). A trial or a course reads back from its bookmark as it was. That the page
+saves the bookmark and comes back to it is only tested.
 
 **Opening screens** (progress.stet, attempt.stet)
 

@@ -1,7 +1,10 @@
 // The game that's on the screen, and the loop that drives it.
+import storage
 import ../rules/attempt { Attempt }
 import ../rules/badge { Push }
+import ../rules/bookmark { Bookmark }
 import ../rules/controls { Controls }
+import ../rules/course { Course }
 import ../rules/inventor
 import ../rules/pacer { Pacer }
 import ../rules/progress
@@ -14,7 +17,10 @@ import ./sound
 
 pub type Phase = ready | running | paused | over
 
-var attempt = Attempt(:level(progress.first_unsolved(library.bests)))
+// Each tab has its own, since each has its own game.
+live saved = storage.slot<Bookmark?>("hit-the-corner-playing", none, area: :session)
+
+var attempt = Attempt(reloaded_stage() else :level(progress.first_unsolved(library.bests)))
 pub live stage = @attempt.stage
 pub live game = @attempt.game
 pub live is_watching = @attempt.is_watching()
@@ -25,11 +31,31 @@ pub var phase = Phase.ready
 pub var controls = Controls()
 pub var pacer = Pacer()
 
-pub fn load(to_play: Stage) { begin(Attempt(to_play)) }
+fn reloaded_stage() -> Stage? {
+  if place.current != :play or place.linked_course is not none { return none }
+  (try @saved.value).stage()
+}
+
+// A bookmark that the page didn't come back to is out of date.
+task renew_bookmark {
+  if @stage is :level(_) { mark(none) }
+}
+
+fn mark(fresh: Bookmark?) {
+  if @saved.value != fresh { @saved.set(fresh) }
+}
 
 pub fn open(to_play: Stage) {
-  load(to_play)
+  begin(Attempt(to_play))
+  mark(bookmark.of(to_play))
   place.go(:play)
+}
+
+// A link needs no bookmark, since its course is in the address.
+pub fn open_linked(linked: Course) {
+  if @stage == :custom(linked) { return }
+  begin(Attempt(:custom(linked)))
+  mark(none)
 }
 
 // Each attempt gets a frame of its own, so that the page keeps drawing.
@@ -44,7 +70,7 @@ pub action open_surprise() {
   }
 }
 
-pub fn restart() { load(@stage) }
+pub fn restart() { begin(Attempt(@stage)) }
 
 fn begin(fresh: Attempt) {
   @attempt = fresh

@@ -1,6 +1,6 @@
 // What a reload comes back to.
 import test_tabs { BrowserTab, becomes_true, css, wait }
-import ../helpers { badge_center, make_slope, number_in, open_muted }
+import ../helpers { badge_center, make_slope, move_badge, number_in, open_muted }
 
 with test_tabs
 
@@ -64,4 +64,49 @@ test "however a desktop was opened, and whatever was played before, a reload com
 
   tab.click("Screens")
   expect tab.texts(css(".shelf h2")) == ["B"]
+}
+
+fn heading(tab: BrowserTab) -> Text { tab.texts(css("hgroup")).join("") }
+
+test "each tab comes back to its own trial, though the draft has changed since" {
+  tab = make_slope()
+  tab.click("Solve it")
+  other = open_muted("/#play")
+  expect heading(other) == "Screen 1 of 12 Fresh Install"
+  other.click("Make")
+  move_badge(other, "up")
+  other.click("Solve it")
+  tab.reload()
+  other.reload()
+  expect badge_center(tab) == (80.0, 44.0) and badge_center(other) == (80.0, 42.0)
+}
+
+test "a trial that was left, for another page or for a link, doesn't come back" {
+  tab = make_slope()
+  tab.click("Solve it")
+  if each(false, true) {
+    open_by(tab, :link)
+  } else {
+    tab.click("Edit")
+    tab.reload()
+  }
+
+  tab.click("Play")
+  before = heading(tab)
+  tab.reload()
+  expect not before.contains("Trial run") and heading(tab) == "Screen 1 of 12 Fresh Install"
+}
+
+test "a bookmark that can't be played is passed over" {
+  tab = make_slope()
+  tab.click("Solve it")
+  trial = tab.stored(:session, "hit-the-corner-playing") else panic("nothing is saved")
+  in_a_window = trial.replace(`"x":80,"y":44`, `"x":50,"y":30`)
+  tab.store(
+    :session,
+    "hit-the-corner-playing",
+    each(in_a_window, `{"course":"41.up_left-18-16-4..t10"}`, "?"),
+  )
+  tab.reload()
+  expect heading(tab) == "Screen 1 of 12 Fresh Install"
 }

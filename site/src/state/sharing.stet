@@ -21,7 +21,7 @@ pub action copy_link(course: Course) {
 
 pub fn follow_link(code: Str) {
   if course_text.read(code) is some(course) {
-    if play.stage != :custom(course) { play.load(:custom(course)) }
+    play.open_linked(course)
   } else {
     toasts.show("That link is incomplete, or its run doesn't solve its desktop.", kind: :error)
     router.replace("#screens")
