@@ -39,3 +39,10 @@ test "a slow run earns fewer stars, and it's that run's pattern that goes in the
   expect tab.name_of(css(".quilt .stars")) == "1 of 3 stars"
   expect tab.count(css(`#path-1 .under .yarn[d="M6 10L50 54"]`)) == 1
 }
+
+test "on a phone, the label of a recorded run doesn't cover the desktop" {
+  tab = open_muted("/#play")
+  tab.resize(390, 800)
+  tab.click("Show me")
+  expect not tab.bounding_box(css(".caption")).overlaps(tab.bounding_box(css(".screen")))
+}
