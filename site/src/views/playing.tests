@@ -46,3 +46,28 @@ test "on a phone, the label of a recorded run doesn't cover the desktop" {
   tab.click("Show me")
   expect not tab.bounding_box(css(".caption")).overlaps(tab.bounding_box(css(".screen")))
 }
+
+test "at any size, each label is in full view and clear of everything, and the desktop stays put" {
+  set_time_limit(120s)
+  longest_name = "57".repeat(30)
+  tab = open_muted(each("/#play", "/#course-{longest_name}.down_left-70-34-4..5w3w3w3w118"))
+  for (width, height) in [
+    (320, 568), (390, 800), (600, 320), (844, 390), (768, 1024), (1280, 720),
+  ] {
+    tab.resize(width, height)
+    desktop = tab.bounding_box(css(".screen"))
+    for (button, label) in [("Show me", "Recorded run"), ("Pause", "Paused")] {
+      tab.click(button)
+      box = tab.bounding_box(css(".caption", text: label))
+      expect box.x >= 0.0 and box.x + box.width <= F64(width)
+      expect box.y >= 0.0 and box.y + box.height <= F64(height)
+      expect not tab.overflows_horizontally(css(".caption"))
+      expect tab.bounding_box(css(".screen")) == desktop
+      for other in tab.bounding_boxes(css(".screen, .marquee, .chin, .hint")) {
+        expect not box.overlaps(other)
+      }
+    }
+
+    tab.click("My turn")
+  }
+}
