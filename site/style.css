@@ -70,7 +70,7 @@ body { background: var(--room); }
 
 /* On a phone that's on its side, the controls go beside the screen. */
 @media (max-height: 30rem) and (min-width: 36rem) {
-  .console { gap: 0.3rem; width: min(100%, (100dvh - var(--margins, 7.9rem)) * 1.6 + 17rem); }
+  .console { gap: 0.3rem; width: min(100%, (100dvh - var(--margins, 8.5rem)) * 1.6 + 17rem); }
   .console .eyebrow { display: none; }
   .keys, .keys .key:not(.icon), .chin > .key { flex-grow: 1; }
 }

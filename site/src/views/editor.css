@@ -4,4 +4,4 @@ input { width: min(16rem, 45%); }
 .standing :global(.key) { outline-color: var(--gold); }
 
 /* On a phone that's on its side, the name field and Keep course need more room than lines of text. */
-.console { --margins: 9.1rem; }
+.console { --margins: 9.7rem; }

@@ -10,11 +10,28 @@ h1 { margin: 0; font-size: clamp(1.15rem, 3.6vw, 1.7rem); line-height: 1.15; }
 hgroup { display: block; min-width: 0; overflow-wrap: anywhere; }
 
 .monitor {
+  position: relative;
   container: monitor / inline-size;
-  padding: var(--bezel) var(--bezel) 0;
+  padding: 1.5rem var(--bezel) 0;
   border-radius: calc(var(--bezel) * 1.3);
   background: linear-gradient(#ece4d2, #d5cab3);
   box-shadow: inset 0 2px 0 #fff9, inset 0 -4px 0 #0002, 0 1.5rem 5rem -1rem #6a55ff38;
+}
+
+.caption {
+  position: absolute;
+  top: 0.16rem;
+  left: 50%;
+  translate: -50% 0;
+  margin: 0;
+  padding: 0 0.8rem;
+  border-radius: 1rem;
+  background: var(--ink);
+  font: var(--label-font);
+  line-height: 1rem;
+  letter-spacing: 0.08em;
+  text-transform: uppercase;
+  white-space: nowrap;
 }
 
 .glass {
@@ -44,8 +61,10 @@ hgroup { display: block; min-width: 0; overflow-wrap: anywhere; }
     grid-template-columns: 1fr 15rem;
     align-items: center;
     gap: var(--bezel);
-    padding: var(--bezel);
+    padding-bottom: var(--bezel);
   }
 
+  /* The screen stays put when the controls beside it gain or lose a row. */
+  .glass { align-self: start; }
   .chin { padding: 0; }
 }

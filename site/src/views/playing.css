@@ -18,21 +18,6 @@
 /* The weave is dimmed during play, so that the guide and the badge stand out from it. */
 .backdrop { opacity: 0.62; }
 
-.caption {
-  position: absolute;
-  top: 3%;
-  left: 50%;
-  translate: -50% 0;
-  margin: 0;
-  padding: 0.2rem 0.8rem;
-  border: 1px solid #ffffff55;
-  border-radius: 1rem;
-  background: #0e0c1de6;
-  font: var(--label-font);
-  letter-spacing: 0.08em;
-  text-transform: uppercase;
-}
-
 @media (max-height: 30rem) and (min-width: 36rem) {
   .score div { display: flex; align-items: baseline; gap: 0.5rem; }
   .score dd { font-size: 1.1rem; }

@@ -12,6 +12,11 @@ import ./transport { Transport }
 
 pub view Playing() {
   live desktop = play.stage.desktop()
+  live caption = match play.phase {
+    :paused => "Paused"
+    :running if play.is_watching => "Recorded run"
+    else => ""
+  }
 
   <main class="console">
     <Marquee eyebrow={play.stage.label()} title={@desktop.name}>
@@ -20,7 +25,7 @@ pub view Playing() {
         if play.course is some(course) { <div><dt>"Par"</dt><dd>{course.par()}</dd></div> }
       </dl>
     </Marquee>
-    <Monitor>
+    <Monitor caption={@caption}>
       <Screen role="img" aria-label="The desktop">
         <g class="backdrop"><Weave game={play.game}/></g>
         <Scenery windows={play.game.flight.windows}/>
@@ -32,12 +37,7 @@ pub view Playing() {
         />
         <Fading/>
       </Screen>
-      match play.phase {
-        :over => <Ending/>
-        :paused => <p class="caption">"Paused"</p>
-        :running if play.is_watching => <p class="caption">"Recorded run"</p>
-        else => {}
-      }
+      if play.phase == :over { <Ending/> }
       view chin() {
         <Pads/>
         <Transport/>
