@@ -71,3 +71,11 @@ test "at any size, each label is in full view and clear of everything, and the d
     tab.click("My turn")
   }
 }
+
+test "the hint goes with the corner, and Play again brings it back" {
+  tab = open_muted("/#play")
+  win_first_screen(tab)
+  expect tab.has_text(css(".verdict"), "after 3 bounces") and tab.count(css(".hint")) == 0
+  tab.click("Play again")
+  expect tab.has_text(css(".hint"), "Hold →")
+}
