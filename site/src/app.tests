@@ -167,6 +167,7 @@ test "after ten minutes without a corner the screen sleeps, and nothing opens" {
   wait(602s)
   expect tab.texts(css(".verdict h2")) == ["The screen went to sleep"]
   expect not tab.is_visible("Next screen") and tab.is_focused("Play again")
+  expect tab.count(css(".hint")) == 0
 }
 
 test "a near miss says how near, and then fades" {

@@ -1,6 +1,6 @@
 // Reads back what the playing screen draws.
 import test_tabs { css, wait }
-import ../helpers { number_in, open_muted, win_first_screen }
+import ../helpers { make_slope, number_in, open_muted, win_first_screen }
 
 with test_tabs
 
@@ -78,4 +78,26 @@ test "the hint goes with the corner, and Play again brings it back" {
   expect tab.has_text(css(".verdict"), "after 3 bounces") and tab.count(css(".hint")) == 0
   tab.click("Play again")
   expect tab.has_text(css(".hint"), "Hold →")
+}
+
+test "on any kind of desktop, played or watched, there's a hint exactly until the game is over" {
+  link = "/#course-41.up_left-16-16-4..10"
+  (address, start) = each(
+    ("/#play", "Start"),
+    ("/#play", "Show me"),
+    (link, "Start"),
+    (link, "Show me"),
+    ("/#make", "Start"),
+  )
+
+  tab = if address == "/#make" { make_slope() } else { open_muted(address) }
+  if address == "/#make" { tab.click("Solve it") }
+  always(
+    () => tab.count(css(".hint")) + tab.count(css(".verdict")) == 1,
+    () => {
+      for button in [start, "Pause", "Resume"] { tab.click(button) }
+      if address == "/#play" { win_first_screen(tab) } else { wait(2s) }
+    },
+  )
+  expect tab.count(css(".verdict")) == 1
 }
