@@ -154,6 +154,8 @@ saves the bookmark and comes back to it is only tested.
 
 - All that's drawn. The weave is read back from the page and the cloth, and compared with the
   badge's path step by step. One page test plays all twelve screens from the keyboard.
+- That "Paused" and "Recorded run" neither cover the desktop nor move it, at six sizes, and that a
+  game's hint goes when it's over.
 - Which keys and fingers ask for which notch, how a held key repeats, pausing, and storage. A script
   in test/ tries a Colemak key in Chromium.
 - That the time allowed is ten minutes, and the total of stars.

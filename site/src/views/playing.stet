@@ -43,6 +43,6 @@ pub view Playing() {
         <Transport/>
       }
     </Monitor>
-    <p class="hint">{play.stage.hint()}</p>
+    if play.phase != :over { <p class="hint">{play.stage.hint()}</p> }
   </main>
 }
