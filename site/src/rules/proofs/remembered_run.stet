@@ -39,7 +39,4 @@ proof fn solves_the_same(a: Desktop, b: Desktop, run: [Push]) {
   claim solves(b, run)
 
   hits_the_same(a, b, run)
-  prove every ticks in 0..run.size { not hits_corner(b, run[..ticks]) } by {
-    hits_the_same(a, b, run[..ticks])
-  }
 }
