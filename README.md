@@ -52,8 +52,8 @@ The editor remembers one solving run, from the moment of a trial's corner:
 Progress, courses, the draft and its run are kept in the browser's storage.
 
 A reload of the playing page comes back to that tab's trial, random desktop or kept course, waiting
-at its start. A link comes back for as long as it's in the address. After any other reload, play goes
-on from the first unsolved screen.
+at its start. A link comes back for as long as it's in the address. After any other reload, play
+goes on from the first unsolved screen.
 
 ## Where the brief was open
 
@@ -108,15 +108,15 @@ step. The proof stops at the list of threads, and drawing them is only tested.
 
 **The remembered run** (remembered_run.stet)
 
-- Only the player's corner in a trial changes it, exactly as "Playing" says. So it never gives way to
-  a worse run on the same desktop.
-- The draft is counted as solved exactly when it's the same desktop as that run's. The course on offer
-  is then that very draft, with that run, which solves it.
+- Only the player's corner in a trial changes it, exactly as "Playing" says. So it never gives way
+  to a worse run on the same desktop.
+- The draft is counted as solved exactly when it's the same desktop as that run's. The course on
+  offer is then that very draft, with that run, which solves it.
 - The proof stops at those rules. That the page saves the run at the corner, and what its buttons
   offer and keep, is only tested. That a kept course's name will do is checked on every call.
 
-**Reloads** (bookmark.stet). A trial or a course reads back from its bookmark as it was. That the page
-saves the bookmark and comes back to it is only tested.
+**Reloads** (bookmark.stet). A trial or a course reads back from its bookmark as it was. That the
+page saves the bookmark and comes back to it is only tested.
 
 **Opening screens** (progress.stet, attempt.stet)
 
@@ -147,8 +147,8 @@ saves the bookmark and comes back to it is only tested.
 - A key that stretches the badge never runs a shortcut as well. Of the shortcuts, only Undo and Redo
   repeat while they're held.
 - Edit a copy replaces the draft only if the player agrees, or it's found to be spare. It's never
-  found so while it's solved by a remembered run that isn't kept. That a spare draft is also untouched
-  or kept, and that the page asks about the right draft and run, is only tested.
+  found so while it's solved by a remembered run that isn't kept. That a spare draft is also
+  untouched or kept, and that the page asks about the right draft and run, is only tested.
 
 ### Only tested
 
@@ -174,4 +174,5 @@ The sound is run by a test, but nothing checks what it sounds like, or how the a
 
 It uses Stet's look, icons, dialog, toasts, menus, tooltips, shortcuts and undo. It leaves out tabs,
 since its three sections are links that Back should follow. It also leaves out extra/sortable and
-extra/gestures, which reorder lists and pan canvases, since the editor places things on a fixed grid.
+extra/gestures, which reorder lists and pan canvases, since the editor places things on a fixed
+grid.

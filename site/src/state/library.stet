@@ -23,7 +23,9 @@ pub live remembered = remembered_run.read(@saved_run.value)
 
 pub fn record(attempt: Attempt) {
   if attempt.earns_progress() { @saved.change(it => attempt.add_to(edit it.best_runs)) }
-  if attempt.stage is :trial(_) { @saved_run.change(it => remembered_run.record(edit it, attempt)) }
+  if attempt.stage is :trial(_) {
+    @saved_run.change(it => remembered_run.record(edit it, attempt))
+  }
 }
 
 pub fn has(course: Course) -> Bool {

@@ -37,7 +37,7 @@ fn reloaded_stage() -> Stage? {
 }
 
 // A bookmark that the page didn't come back to is out of date.
-task renew_bookmark {
+task drop_old_bookmark {
   if @stage is :level(_) { mark(none) }
 }
 

@@ -7,8 +7,8 @@ pub view Marquee(eyebrow: Str, title: Str, children: view()) {
   </div>
 }
 
-// The children go on the screen, and `chin` is the row of controls below it. The caption goes on the
-// plastic above the screen, which always has room for it.
+// The children go on the screen, and `chin` is the row of controls below it. The caption goes on
+// the plastic above the screen, which always has room for it.
 pub view Monitor(caption: Str = "", chin: view(), children: view()) {
   <div class="monitor">
     if not caption.is_empty() { <p class="caption">{caption}</p> }
