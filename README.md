@@ -18,6 +18,8 @@ one has been tried only in Chromium.
 |-|-|
 | Go wide and flat | ← → A D, or the Wide button |
 | Go tall and thin | ↑ ↓ W S, or the Tall button |
+| Go back to the last bounce | Backspace, or the Rewind button |
+| Take back a Rewind | Shift and Backspace, or the Forward button |
 | Pause, restart, mute or get help | P, R, M or ? |
 
 A tap is one notch, a held key repeats, and the badge keeps its shape when you let go. The dotted
@@ -29,7 +31,8 @@ letter, as S's place types R on Colemak, it only stretches the badge. The shortc
 Colemak has no key for Restart, and a Cyrillic layout has no P, R or M. The buttons serve there.
 
 - **Screens** has twelve desktops, each opened by a corner on the one before. Par or better earns
-  three stars, and up to twice par earns two. Your best run on each becomes a patch of a quilt.
+  three stars, and up to twice par earns two. Your best run on each becomes a patch of a quilt. It's
+  the one with the most stars, then the fewest bounces, and then the unassisted one.
 - **Show me** plays a course's recorded run, which earns nothing. Par is one and a half times that
   run's bounces, rounded down, plus two.
 - **Make** is an editor. Drag a piece or move it with the arrow keys, and resize a window by its
@@ -54,6 +57,33 @@ Progress, courses, the draft and its run are kept in the browser's storage.
 A reload of the playing page comes back to that tab's trial, random desktop or kept course, waiting
 at its start. A link comes back for as long as it's in the address. After any other reload, play
 goes on from the first unsolved screen.
+
+### Going back, and aiming
+
+**Rewind** goes back to the latest bounce before the present tick, or else to the start, and pauses.
+Everything is as it was then, including the time left before sleep. **Forward** takes back one
+Rewind, until you resume or restart. Each goes once for a press, however long it's held. Rewind
+wakes a game that has gone to sleep, and Forward puts it back. Neither works after a corner, or
+during Show me.
+
+While your game is paused, each press of a stretch key or button moves an **aim** by one notch, and
+holding adds nothing. The gauge shows the aim beside the badge's shape, and the dotted line allows
+for it.
+
+- On resuming, the badge asks for the notches between its shape and the aim, one on each tick. A
+  refused notch isn't asked for again. Presses made meanwhile come after them.
+- If you pause before they're used up, the rest remain as the aim, counted from the shape that the
+  badge has then. Presses that were still waiting are dropped, as at any pause.
+- Rewind, Forward and a new game drop the aim. Opening the help, or leaving and coming back,
+  doesn't. At the very start there's nothing to rewind, even if there's an aim.
+- The dotted line stops where the game will go to sleep, so it's never gold for a corner that
+  there's no time to reach.
+
+A game is **assisted** once it has been rewound, or has resumed with an aim other than its shape,
+and stays so until it's restarted. An assisted corner opens the next screen, but earns two stars at
+most, on a screen or a course. Screens marks a best run that was assisted, and runs that were saved
+before there was a Rewind are unassisted. In a trial it counts as any other corner: the remembered
+run, par and links go by bounces, and carry no mark.
 
 ## Where the brief was open
 
