@@ -13,16 +13,33 @@ pub type Attempt {
   pub readonly game: Game,
   // The recorded run, if that's playing in place of the player.
   demo: List<Push>?,
+  pub readonly is_assisted: Bool = false,
+  // The tick that each Rewind left, for as long as Forward can take it back.
+  rewinds: List<Int> = [],
+  // The game as it was before the first of those Rewinds.
+  furthest: Game,
 }
-  claim @game.desktop == @stage.desktop()
+  claim @game.desktop == @stage.desktop() and @furthest.desktop == @stage.desktop()
   claim if @demo is some(run) { solves(@game.desktop, run) and @game.run.is_prefix_of(run) }
   // Nobody takes over a recorded run partway, or carries a game to another stage.
   claim every method { @stage == old @stage and @demo == old @demo }
+  // Forward leads only to where the player has been in this game, and never to a corner.
+  claim every tick in @rewinds { 0 <= tick <= @furthest.run.size }
+  claim if not @rewinds.is_empty() {
+    @is_assisted and @game.run.is_prefix_of(@furthest.run) and not @furthest.is_won()
+  }
+  claim if @is_assisted { @demo is none }
+  // Only a new game is unassisted again.
+  claim every method {
+    if old @is_assisted { @is_assisted }
+  }
 
 pub fn Attempt.new(stage: Stage) -> Attempt {
   claim result.stage == stage and result.game.run.is_empty() and not result.is_watching()
+  claim not result.is_assisted and not result.can_forward()
 
-  Attempt { stage, game: new_game(stage), demo: none }
+  game = new_game(stage)
+  Attempt { stage, game, demo: none, furthest: game }
 }
 
 // A draft has no recorded run, so it's left to the player.
@@ -30,7 +47,8 @@ pub fn Attempt.watch(stage: Stage) -> Attempt {
   claim result.stage == stage and result.game.run.is_empty()
   claim result.is_watching() == (stage is not :trial(_))
 
-  Attempt { stage, game: new_game(stage), demo: stage.course()?.solution.run }
+  game = new_game(stage)
+  Attempt { stage, game, demo: stage.course()?.solution.run, furthest: game }
 }
 
 fn new_game(stage: Stage) -> Game {
@@ -52,7 +70,48 @@ pub fn Attempt.tick(edit self, push: Push) -> Contact {
   claim if @is_watching() and @game.is_over() { @game.is_won() }
 
   if @game.is_over() { return :nothing }
+  @resume()
   @game.tick(if @demo is some(run) { run[@game.run.size] } else { push })
+}
+
+pub fn Attempt.resume(edit self) {
+  claim @game == old @game and not @can_forward()
+  claim @is_assisted == old @is_assisted
+
+  @rewinds.clear()
+}
+
+pub fn Attempt.can_rewind(self) -> Bool {
+  not @is_watching() and not @game.is_won() and not @game.run.is_empty()
+}
+
+pub fn Attempt.can_forward(self) -> Bool { not @rewinds.is_empty() }
+
+pub fn Attempt.rewind(edit self) {
+  claim if old @is_watching() or old @game.is_won() or old @game.run.is_empty() {
+    identical(self, old self)
+  } else {
+    @game == (old @game).as_of((old @game).previous_bounce())
+      and @is_assisted
+      and @can_forward()
+      and not @game.is_over()
+  }
+
+  if not @can_rewind() { return }
+  if @rewinds.is_empty() { @furthest = @game }
+  @rewinds.push(@game.run.size)
+  @game = @game.as_of(@game.previous_bounce())
+  @is_assisted = true
+}
+
+pub fn Attempt.forward(edit self) {
+  claim if not old @can_forward() or old @is_watching() or old @game.is_won() {
+    identical(self, old self)
+  }
+
+  claim @game.is_won() == old @game.is_won()
+
+  @game = @furthest.as_of(@rewinds.pop() else return)
 }
 
 // The player's own solution, once they've hit a corner. One that they only watched doesn't count.

@@ -1,3 +1,5 @@
+import ./game { max_ticks }
+import ./geometry { Point }
 import ./run_text
 
 fn first_screen() -> Stage { :level(progress.first_unsolved(progress.bests(BestRuns()))) }
@@ -32,4 +34,69 @@ test "a recorded run goes its own way whatever is pressed, and earns nothing" {
   attempt = played_out(Attempt.watch(first_screen()), List.filled(200, Push.taller))
   expect attempt.game == levels[0].course().solution
   expect attempt.solved() is none and saved_by(attempt).is_empty()
+}
+
+fn resting(stage: Stage, ticks: Size) -> Attempt {
+  played_out(Attempt(stage), List.filled(ticks, Push.rest))
+}
+
+// Left alone, the first screen's badge bounces on ticks 20, 64 and 68.
+test "Rewind goes to the latest bounce before the present tick, or else to the start" {
+  for (from, to) in [(1, 0), (20, 0), (21, 20), (64, 20), (65, 64), (68, 64), (69, 68)] {
+    var attempt = resting(first_screen(), from)
+    attempt.rewind()
+    expect attempt.game == resting(first_screen(), to).game and attempt.is_assisted
+  }
+}
+
+test "each Forward takes back one Rewind, and the game stays assisted" {
+  var attempt = resting(first_screen(), 70), left = List<Game>()
+  while attempt.can_rewind() {
+    left.push(attempt.game)
+    attempt.rewind()
+  }
+
+  expect left.map(game => game.run.size) == [70, 68, 64, 20]
+  for game in left.reversed() {
+    attempt.forward()
+    expect attempt.game == game
+  }
+
+  expect attempt.is_assisted and not attempt.can_forward()
+}
+
+test "after resuming, Forward knows nothing of the moves that were rewound" {
+  var attempt = resting(first_screen(), 70)
+  attempt.rewind()
+  attempt.rewind()
+  attempt.resume()
+  expect not attempt.can_forward()
+  _ = attempt.tick(:taller)
+  new_way = attempt.game
+  attempt.rewind()
+  attempt.forward()
+  expect attempt.game == new_way and not attempt.can_forward()
+}
+
+test "Rewind wakes a game, and Forward puts it back to sleep" {
+  var attempt = resting(first_screen(), max_ticks)
+  attempt.rewind()
+  expect attempt.game.flight.badge.center() == Point { x: 6, y: 26 }
+  expect attempt.game.run.size == max_ticks - 8 and attempt.game.bounces == 393
+  attempt.forward()
+  expect attempt.game.is_over()
+}
+
+test "there's no going back at the start, after a corner, or in a recorded run" {
+  run = levels[0].course().solution.run
+  for before in [
+    Attempt(first_screen()),
+    played_out(Attempt(first_screen()), run),
+    played_out(Attempt.watch(first_screen()), run[..30]),
+  ] {
+    var attempt = copy before
+    attempt.rewind()
+    attempt.forward()
+    expect attempt == before
+  }
 }

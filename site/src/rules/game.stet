@@ -91,6 +91,39 @@ pub fn Game.tick(edit self, push: Push) -> Contact {
   contact
 }
 
+// The game as it was after this many ticks. It's played again from the start, so nothing that came
+// later can show in it.
+pub fn Game.as_of(self, ticks: Int) -> Game {
+  proved require 0 <= ticks <= @run.size
+  claim result.desktop == @desktop and result.run == @run[..ticks]
+  claim replay(@desktop, result.run) == result
+  claim if ticks == @run.size { result == self } else { not result.is_over() }
+
+  replay(@desktop, @run[..ticks]) else panic("this game did start")
+}
+
+// Whether the badge turns on this tick of the run. The first tick is 1.
+pub spec fn Game.turns_at(self, tick: Int) -> Bool {
+  start = Flight.start(@desktop) else return false
+  1 <= tick <= @run.size
+    and start.after_run(@run[..tick]).badge.heading
+      != start.after_run(@run[..tick - 1]).badge.heading
+}
+
+// The tick of the latest bounce before the present tick, or 0 if there's none.
+pub fn Game.previous_bounce(self) -> Int {
+  proved require not @run.is_empty()
+  claim 0 <= result < @run.size and (result == 0 or @turns_at(result))
+  claim every tick in result + 1..@run.size { not @turns_at(tick) }
+
+  var flight = Flight.start(@desktop) else panic("this game did start"), latest = 0
+  for tick in 1..@run.size {
+    if flight.tick(@run[tick - 1]) != :nothing { latest = tick }
+  }
+
+  latest
+}
+
 // Plays a run from the start, until it runs out or the game is over.
 pub fn replay(desktop: Desktop, run: [Push]) -> Game? {
   claim never panics
