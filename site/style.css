@@ -25,7 +25,7 @@ body { background: var(--room); }
 .console {
   display: grid;
   gap: 0.6rem;
-  width: min(100%, max(36rem, (100dvh - 15.5rem) * 1.6 + 2 * var(--bezel)));
+  width: min(100%, max(36rem, (100dvh - var(--surround, 15.5rem)) * 1.6 + 2 * var(--bezel)));
   margin: 0 auto;
   padding: 0;
 }

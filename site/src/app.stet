@@ -19,7 +19,7 @@ import ./views/welcome { Welcome }
 
 const config = site.Config { base: "./" }
 
-// No key or click moves the badge. Only the frame loop does, at the pacer's rate.
+// No key or click plays a new tick. Only the frame loop does, at the pacer's rate.
 claim never uses Attempt.tick except [play.fly]
 
 // The player's draft is replaced only if that loses nothing, or if they've agreed to it.
@@ -37,6 +37,7 @@ fn key_down(event: KeyEvent) {
   // A key that stretches the badge is never a shortcut too, whatever letter it types.
   claim if play.press called { commands.carry_out never called }
 
+  keys.ignore_held_enter(event)
   if not keys.key_down(event) { commands.key_down(event) }
 }
 

@@ -1,5 +1,5 @@
 // What the page tests share.
-import test_tabs { BrowserTab, css, open_blank_tab, wait }
+import test_tabs { BrowserTab, becomes_true, css, open_blank_tab, wait }
 import ./rules/badge { Push }
 
 pub fn number_in(tab: BrowserTab, selector: Str, attribute: Str) -> F64 {
@@ -25,6 +25,12 @@ pub fn win_first_screen(tab: BrowserTab) {
   tab.key_down("right")
   wait(7500ms)
   tab.key_up("right")
+}
+
+// Lets the game run until two ticks after that bounce.
+pub fn play_until(tab: BrowserTab, bounces: Int) {
+  expect becomes_true(30s, () => tab.texts(css("#bounces")) == ["{bounces}"])
+  wait(100ms)
 }
 
 // Starts the game and taps out a run on the keyboard, each key in the middle of the tick before.

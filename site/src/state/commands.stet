@@ -5,7 +5,7 @@ import ./place
 import ./play
 import ./sound
 
-pub type Order = pause | restart | undo | redo | close_window | sound | help
+pub type Order = pause | restart | rewind | forward | undo | redo | close_window | sound | help
 
 pub var is_help_open = false
 var listener = shortcuts.Listener()
@@ -19,7 +19,12 @@ fn command(id: Order, label: Str, keys: shortcuts.Keys) -> Command<Order> {
 
 fn commands_at(current: place.Place) -> List<Command<Order>> {
   match current {
-    :play => [command(:pause, "Pause or resume", "p"), command(:restart, "Restart", "r")]
+    :play => [
+      command(:pause, "Pause or resume", "p"),
+      command(:restart, "Restart", "r"),
+      command(:rewind, "Rewind to a bounce", "backspace"),
+      command(:forward, "Take back a Rewind", "shift+backspace"),
+    ]
     :make => [
       command(:undo, "Undo", "mod+z"),
       command(:redo, "Redo", "mod+shift+z"),
@@ -41,6 +46,8 @@ fn carry_out(order: Order) {
   match order {
     :pause => play.toggle()
     :restart => play.restart()
+    :rewind => play.rewind()
+    :forward => play.forward()
     :undo => draft.step_back()
     :redo => draft.step_forward()
     :close_window => draft.remove_selected()

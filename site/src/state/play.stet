@@ -24,6 +24,9 @@ var attempt = Attempt(reloaded_stage() else :level(progress.first_unsolved(libra
 pub live stage = @attempt.stage
 pub live game = @attempt.game
 pub live is_watching = @attempt.is_watching()
+pub live is_assisted = @attempt.is_assisted
+pub live can_rewind = @attempt.can_rewind()
+pub live can_forward = @attempt.can_forward()
 pub live solved = @attempt.solved()
 pub live next_stage = @attempt.next_stage()
 pub live course = @stage.course()
@@ -74,7 +77,12 @@ pub fn restart() { begin(Attempt(@stage)) }
 
 fn begin(fresh: Attempt) {
   @attempt = fresh
-  @phase = :ready
+  stand_still(:ready)
+}
+
+// The badge has been put somewhere, so nothing from where it was carries on.
+fn stand_still(waiting: Phase) {
+  @phase = waiting
   effects.clear()
   @controls = Controls()
   @pacer = Pacer()
@@ -87,7 +95,9 @@ pub fn watch() {
 
 pub fn resume() {
   sound.wake()
-  if @phase != :over { @phase = :running }
+  if @phase == :over { return }
+  @attempt.resume()
+  @phase = :running
 }
 
 pub fn pause() {
@@ -97,6 +107,18 @@ pub fn pause() {
 
 pub fn toggle() {
   if @phase == :running { pause() } else { resume() }
+}
+
+pub fn rewind() {
+  if not @can_rewind { return }
+  @attempt.rewind()
+  stand_still(:paused)
+}
+
+pub fn forward() {
+  if not @can_forward { return }
+  @attempt.forward()
+  stand_still(if @game.is_over() { :over } else { :paused })
 }
 
 // Stretching also sets the badge off, so there's no separate key to learn.

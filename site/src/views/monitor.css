@@ -18,11 +18,9 @@ hgroup { display: block; min-width: 0; overflow-wrap: anywhere; }
   box-shadow: inset 0 2px 0 #fff9, inset 0 -4px 0 #0002, 0 1.5rem 5rem -1rem #6a55ff38;
 }
 
-.caption {
+.caption, .mark {
   position: absolute;
   top: 0.16rem;
-  left: 50%;
-  translate: -50% 0;
   margin: 0;
   padding: 0 0.8rem;
   border-radius: 1rem;
@@ -33,6 +31,9 @@ hgroup { display: block; min-width: 0; overflow-wrap: anywhere; }
   text-transform: uppercase;
   white-space: nowrap;
 }
+
+.caption { left: 50%; translate: -50% 0; }
+.mark { right: var(--bezel); background: #4a35c9; }
 
 .glass {
   position: relative;

@@ -14,3 +14,7 @@
   .pad { flex-direction: column; height: 5.5rem; }
   .gauge { grid-area: 1 / 1 / 2 / 3; justify-self: center; }
 }
+
+@media (max-height: 22rem) and (min-width: 36rem) {
+  .pad { height: 4rem; }
+}

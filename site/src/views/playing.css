@@ -18,6 +18,20 @@
 /* The weave is dimmed during play, so that the guide and the badge stand out from it. */
 .backdrop { opacity: 0.62; }
 
+/* Five keys share the row with the pads, so they lose their pictures sooner than the editor's. */
+.console :global(.chin) { justify-content: end; }
+.console :global(.pads) { margin-right: auto; }
+
+@container monitor (max-width: 58rem) {
+  .console :global(.keys .key:not(.icon)) { min-width: 4.6rem; padding-inline: 0.4rem; }
+  .console :global(.keys .key:not(.icon) svg) { display: none; }
+}
+
+/* In a short window they need a second row. */
+@media (max-height: 44.5rem) {
+  .console { --surround: 18.2rem; }
+}
+
 @media (max-height: 30rem) and (min-width: 36rem) {
   .score div { display: flex; align-items: baseline; gap: 0.5rem; }
   .score dd { font-size: 1.1rem; }

@@ -6,6 +6,7 @@ import ./fading { Fading }
 import ./guide { Guide }
 import ./monitor { Marquee, Monitor }
 import ./pads { Pads }
+import ./rewinding { Rewinding }
 import ./screen { Logo, Scenery, Screen }
 import ./threads { Weave }
 import ./transport { Transport }
@@ -25,7 +26,7 @@ pub view Playing() {
         if play.course is some(course) { <div><dt>"Par"</dt><dd>{course.par()}</dd></div> }
       </dl>
     </Marquee>
-    <Monitor caption={@caption}>
+    <Monitor caption={@caption} mark={if play.is_assisted { "Assisted" } else { "" }}>
       <Screen role="img" aria-label="The desktop">
         <g class="backdrop"><Weave game={play.game}/></g>
         <Scenery windows={play.game.flight.windows}/>
@@ -40,6 +41,7 @@ pub view Playing() {
       if play.phase == :over { <Ending/> }
       view chin() {
         <Pads/>
+        if not play.game.is_won() { <Rewinding/> }
         <Transport/>
       }
     </Monitor>
