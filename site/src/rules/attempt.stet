@@ -5,7 +5,7 @@ import ./catalog { levels }
 import ./course { Course, solves }
 import ./flight { Contact }
 import ./game { Game }
-import ./progress { BestRuns, has_best_within, has_opened, is_no_worse }
+import ./progress { BestRuns, Finish, has_best_as_good_as, has_opened, is_no_worse, stars_on }
 import ./stage { Stage }
 
 pub type Attempt {
@@ -162,11 +162,24 @@ pub fn Attempt.add_to(self, edit runs: BestRuns) {
 
   // The corner is never thrown away, even on a screen that was solved already, or on the last.
   claim if @stage is :level(level) and @game.is_won() and not @is_watching() {
-    has_best_within(@game.bounces, levels[level.index].desktop, runs)
+    @solved() is some(course)
+      and has_best_as_good_as(
+        Finish { course, is_assisted: @is_assisted },
+        levels[level.index],
+        runs,
+      )
   }
 
   // No best run is ever lost, or replaced by a worse one.
-  claim every i in 0..levels.size { is_no_worse(levels[i].desktop, old runs, runs) }
+  claim every i in 0..levels.size { is_no_worse(levels[i], old runs, runs) }
 
-  if @earns_progress() and @solved() is some(solved) { progress.record(edit runs, solved) }
+  // No game lowers a screen's stars, and an assisted one never brings them up to three.
+  claim every i in 0..levels.size {
+    (before, now) = (stars_on(levels[i], old runs), stars_on(levels[i], runs))
+    now >= before and not (@is_assisted and before < 3 and now == 3)
+  }
+
+  if @stage is :level(level) and @solved() is some(course) {
+    progress.record(edit runs, levels[level.index], Finish { course, is_assisted: @is_assisted })
+  }
 }

@@ -58,8 +58,9 @@ pub fn Course.par(self) -> Int {
 
 pub type Stars = Int where 1 <= it <= 3
 
-pub fn Course.stars_for(self, bounces: Int) -> Stars {
-  claim (result == 3) == (bounces <= @par()) and (result == 1) == (bounces > 2 * @par())
+pub fn Course.stars_for(self, bounces: Int, is_assisted: Bool) -> Stars {
+  claim (result == 3) == (bounces <= @par() and not is_assisted)
+  claim (result == 1) == (bounces > 2 * @par())
 
-  if bounces <= @par() { 3 } else if bounces <= 2 * @par() { 2 } else { 1 }
+  if bounces <= @par() and not is_assisted { 3 } else if bounces <= 2 * @par() { 2 } else { 1 }
 }

@@ -32,10 +32,12 @@ test "a course's run ends at its corner" {
   expect course.solution.turns == [Point { x: 18, y: 16 }, Point { x: 7, y: 5 }]
 }
 
-test "par earns three stars, twice par earns two, and any corner earns one" {
+test "par earns three stars unless it's assisted, twice par earns two, and any corner earns one" {
   course = course_from(near_miss, "w10") else panic("it's solved")
   expect course.par() == 2
-  expect [0, 2, 3, 4, 5, 500].map(bounces => Int(course.stars_for(bounces))) == [3, 3, 2, 2, 1, 1]
+  for (is_assisted, stars) in [(false, [3, 3, 2, 2, 1, 1]), (true, [2, 2, 2, 2, 1, 1])] {
+    expect [0, 2, 3, 4, 5, 500].map(bounces => Int(course.stars_for(bounces, is_assisted))) == stars
+  }
 }
 
 test "a game that finds no corner is over after ten minutes" {

@@ -37,10 +37,15 @@ view Verdict() {
         "Perfect corner!"
       }
     </h2>
-    if play.course is some(course) { <Stars earned={course.stars_for(play.game.bounces)}/> }
+    if play.course is some(course) { <Stars earned={course.stars_for(play.game.bounces, play.is_assisted)}/> }
     <p>"{corner.label}, after {@bounces}."</p>
   } else {
     <h2>"The screen went to sleep"</h2>
     <p>"Ten minutes, {@bounces} and no corner."</p>
+  }
+
+  // A trial has no stars.
+  if play.is_assisted and play.course is not none {
+    <p>"No third star after rewinding or aiming."</p>
   }
 }

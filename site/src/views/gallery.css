@@ -46,6 +46,17 @@ li p {
   color: #a9a3c7;
 }
 
+li .assisted {
+  width: fit-content;
+  padding: 0 0.6rem;
+  border-radius: 1rem;
+  background: #4a35c9;
+  color: #fff;
+  font: var(--label-font);
+  letter-spacing: 0.08em;
+  text-transform: uppercase;
+}
+
 .ordinal { color: var(--gold); }
 
 section {

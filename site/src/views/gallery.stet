@@ -133,7 +133,7 @@ view Patch(index: Int) {
       on.click={if @unlocked is some(level) { play.open(:level(level)) }}
     >
       if library.bests[index] is some(best) {
-        <Cloth game={best.solution} number={index + 1} aria-hidden="true"/>
+        <Cloth game={best.course.solution} number={index + 1} aria-hidden="true"/>
       } else {
         <Thumbnail desktop={@course.desktop}/>
       }
@@ -142,14 +142,17 @@ view Patch(index: Int) {
     <h2><span class="ordinal">{index + 1}</span>" {@course.desktop.name}"</h2>
     <p>
       if library.bests[index] is some(best) {
-        "Best {best.solution.bounces}, par {@course.par()}"
-        <Stars earned={@course.stars_for(best.solution.bounces)}/>
+        "Best {best.bounces()}, par {@course.par()}"
+        <Stars earned={best.stars(levels[index])}/>
       } else if @is_unlocked {
         "Par {@course.par()}"
       } else {
         "Opens after screen {index}"
       }
     </p>
+    if library.bests[index] is some(best) and best.is_assisted {
+      <p class="assisted">"Assisted"</p>
+    }
   </li>
 }
 

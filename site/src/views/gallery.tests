@@ -80,7 +80,7 @@ test "a better run on a solved screen takes the place of the one that was saved"
   // This is the recorded run, after one lap of 336 ticks and 11 bounces.
   tab.store(:local, "hit-the-corner", `{"best_runs":{"Fresh Install":"341w3w3w3w118"}}`)
   tab.click("Screens")
-  expect tab.texts(css(".quilt li p"))[0] == "Best 14, par 6"
+  expect tab.texts(css(".quilt li p"))[0] == "Best 14, par 6" and not tab.is_visible("Assisted")
   tab.click("Play Fresh Install")
   win_first_screen(tab)
   tab.visit("/#screens")

@@ -32,12 +32,18 @@ test "Rewind goes back a bounce at a time, and Forward returns to a corner that'
   expect moment(tab) == (30.0, 2.0, "3")
   tab.click("Resume")
   wait(3s)
-  expect tab.has_text(css(".verdict"), "Bottom right, after 3 bounces.")
+  expect tab.texts(css(".verdict p"))
+    == ["Bottom right, after 3 bounces.", "No third star after rewinding or aiming."]
+  expect tab.name_of(css(".verdict .stars")) == "2 of 3 stars"
   tab.press("backspace")
   expect moment(tab) == (86.0, 58.0, "3") and tab.is_visible("Assisted")
   expect not tab.is_visible("Rewind") and not tab.is_visible("Forward")
   tab.click("Next screen")
   expect tab.is_visible("Note to Self") and not tab.is_visible("Assisted")
+  tab.visit("/#screens")
+  tab.reload()
+  expect tab.texts(css(".quilt li p"))[..3] == ["Best 3, par 6", "Assisted", "Par 9"]
+  expect tab.name_of(css(".quilt .stars")) == "2 of 3 stars" and tab.is_visible("2 of 36 stars")
 }
 
 test "a pop-up comes back with a Rewind to before it was bumped" {
