@@ -1,6 +1,7 @@
 // A game together with what it's a game of, and whose it is. They're kept in one value, so that a
 // corner can't be put down to another stage, or to a player who only watched.
-import ./badge { Push }
+import ./aim { Notches }
+import ./badge { Push, Stretch }
 import ./catalog { levels }
 import ./course { Course, solves }
 import ./flight { Contact }
@@ -14,6 +15,8 @@ pub type Attempt {
   // The recorded run, if that's playing in place of the player.
   demo: List<Push>?,
   pub readonly is_assisted: Bool = false,
+  // The notches between the badge's shape and the aim.
+  pub readonly notches: Notches = 0,
   // The tick that each Rewind left, for as long as Forward can take it back.
   rewinds: List<Int> = [],
   // The game as it was before the first of those Rewinds.
@@ -29,6 +32,9 @@ pub type Attempt {
     @is_assisted and @game.run.is_prefix_of(@furthest.run) and not @furthest.is_won()
   }
   claim if @is_assisted { @demo is none }
+  // The aim is a shape that the badge can have, and only a player who can still resume has one.
+  claim -4 <= @game.flight.badge.stretch + @notches <= 4
+  claim if @demo is not none or @game.is_over() { @notches == 0 }
   // Only a new game is unassisted again.
   claim every method {
     if old @is_assisted { @is_assisted }
@@ -36,7 +42,7 @@ pub type Attempt {
 
 pub fn Attempt.new(stage: Stage) -> Attempt {
   claim result.stage == stage and result.game.run.is_empty() and not result.is_watching()
-  claim not result.is_assisted and not result.can_forward()
+  claim not result.is_assisted and not result.can_forward() and result.notches == 0
 
   game = new_game(stage)
   Attempt { stage, game, demo: none, furthest: game }
@@ -57,7 +63,8 @@ fn new_game(stage: Stage) -> Game {
 
 pub fn Attempt.is_watching(self) -> Bool { @demo is not none }
 
-// `push` is what the player asks for, which a recorded run ignores.
+// `push` is what the player asks for, which a recorded run ignores. So does a badge that has
+// notches waiting.
 pub fn Attempt.tick(edit self, push: Push) -> Contact {
   claim never panics
   claim if old @game.is_over() {
@@ -66,19 +73,55 @@ pub fn Attempt.tick(edit self, push: Push) -> Contact {
     @game.run.size == old @game.run.size + 1
   }
 
-  claim if not old @game.is_over() and not @is_watching() { @game.run == old @game.run + [push] }
+  // The aim's notches are asked for first, one on each tick, and each only once.
+  claim if not old @game.is_over() and not @is_watching() {
+    @game.run
+      == old @game.run
+        + [if old @notches > 0 { :wider } else if old @notches < 0 { :taller } else { push }]
+  }
+
+  claim if not @game.is_over() {
+    @notches == if old @notches > 0 { old @notches - 1 } else { min(old @notches + 1, 0) }
+  }
+
+  claim @is_assisted == (old @is_assisted or old @notches != 0)
   claim if @is_watching() and @game.is_over() { @game.is_won() }
 
   if @game.is_over() { return :nothing }
   @resume()
-  @game.tick(if @demo is some(run) { run[@game.run.size] } else { push })
+  notch = aim.push_after(@notches, 0)
+  asked = if @demo is some(run) {
+    run[@game.run.size]
+  } else if notch != :rest {
+    notch
+  } else {
+    push
+  }
+
+  contact = @game.tick(asked)
+  @notches = if @game.is_over() { 0 } else { @notches - notch.change }
+  contact
+}
+
+pub fn Attempt.aim(self) -> Stretch { @game.flight.badge.stretch + @notches }
+
+pub fn Attempt.move_aim(edit self, push: Push) {
+  // The aim moves by one notch within the usual range, and nothing else changes.
+  claim identical(self, Attempt { ..old self, notches: @notches })
+  claim if not @is_watching() and not @game.is_over() {
+    @aim() == (old @aim() + push.change).clamp(-4, 4)
+  }
+
+  if @is_watching() or @game.is_over() or Stretch.of(@aim() + push.change) is none { return }
+  @notches += push.change
 }
 
 pub fn Attempt.resume(edit self) {
-  claim @game == old @game and not @can_forward()
-  claim @is_assisted == old @is_assisted
+  claim @game == old @game and @notches == old @notches and not @can_forward()
+  claim @is_assisted == (old @is_assisted or @aim() != @game.flight.badge.stretch)
 
   @rewinds.clear()
+  if @notches != 0 { @is_assisted = true }
 }
 
 pub fn Attempt.can_rewind(self) -> Bool {
@@ -94,6 +137,7 @@ pub fn Attempt.rewind(edit self) {
     @game == (old @game).as_of((old @game).previous_bounce())
       and @is_assisted
       and @can_forward()
+      and @notches == 0
       and not @game.is_over()
   }
 
@@ -101,6 +145,7 @@ pub fn Attempt.rewind(edit self) {
   if @rewinds.is_empty() { @furthest = @game }
   @rewinds.push(@game.run.size)
   @game = @game.as_of(@game.previous_bounce())
+  @notches = 0
   @is_assisted = true
 }
 
@@ -109,9 +154,11 @@ pub fn Attempt.forward(edit self) {
     identical(self, old self)
   }
 
+  claim if old @can_forward() { @notches == 0 }
   claim @game.is_won() == old @game.is_won()
 
   @game = @furthest.as_of(@rewinds.pop() else return)
+  @notches = 0
 }
 
 // The player's own solution, once they've hit a corner. One that they only watched doesn't count.

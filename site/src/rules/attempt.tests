@@ -100,3 +100,34 @@ test "there's no going back at the start, after a corner, or in a recorded run" 
     expect attempt == before
   }
 }
+
+fn aimed(take attempt: Attempt, presses: Str) -> Attempt {
+  for push in run_text.read(presses) else panic("they're pushes") { attempt.move_aim(push) }
+  attempt
+}
+
+test "an aim stays in range, and is asked for a notch on each tick" {
+  for (presses, run) in [("tt", "tt4"), ("wwwwwwt", "www3"), ("tw", "6")] {
+    attempt = aimed(Attempt(first_screen()), presses)
+    expect not attempt.is_assisted
+    later = played_out(attempt, List.filled(6, Push.rest))
+    expect run_text.write(later.game.run) == run and later.is_assisted == (run != "6")
+  }
+}
+
+test "a refused notch isn't asked for again, and the rest remain as the aim" {
+  // On its next tick the badge reaches the bottom, and has no room to get taller.
+  var attempt = aimed(resting(first_screen(), 19), "ttt")
+  _ = attempt.tick(:rest)
+  expect attempt.game.flight.badge.stretch == 0 and attempt.aim() == -2
+  expect played_out(attempt, List.filled(9, Push.rest)).game.flight.badge.stretch == -2
+}
+
+test "Rewind and Forward drop the aim, and aiming leaves Forward as it was" {
+  var attempt = aimed(resting(first_screen(), 30), "tt")
+  attempt.rewind()
+  expect attempt.notches == 0
+  attempt = aimed(attempt, "w")
+  attempt.forward()
+  expect attempt.notches == 0 and attempt.game.run.size == 30
+}

@@ -49,6 +49,7 @@ pub fn Game.start(desktop: Desktop) -> Game? {
 
 pub fn Game.is_won(self) -> Bool { @corner is not none }
 pub fn Game.is_over(self) -> Bool { @is_won() or @run.size == max_ticks }
+pub fn Game.ticks_left(self) -> Size { max_ticks - @run.size }
 
 pub fn Game.tick(edit self, push: Push) -> Contact {
   claim if old @is_over() { identical(self, old self) and result == :nothing }
