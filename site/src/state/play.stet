@@ -27,6 +27,8 @@ pub live is_watching = @attempt.is_watching()
 pub live is_assisted = @attempt.is_assisted
 pub live can_rewind = @attempt.can_rewind()
 pub live can_forward = @attempt.can_forward()
+pub live notches = @attempt.notches
+pub live aim = @attempt.aim()
 pub live solved = @attempt.solved()
 pub live next_stage = @attempt.next_stage()
 pub live course = @stage.course()
@@ -121,9 +123,10 @@ pub fn forward() {
   stand_still(if @game.is_over() { :over } else { :paused })
 }
 
-// Stretching also sets the badge off, so there's no separate key to learn.
+// Stretching also sets the badge off at the start, so there's no separate key to learn.
 pub fn press(source: Str, push: Push) {
   if @phase == :over or @is_watching { return }
+  if @phase == :paused { return @attempt.move_aim(push) }
   @controls.press(source, push)
   resume()
 }
@@ -152,7 +155,9 @@ fn tick() {
   claim Attempt.tick.calls.size == 1
 
   windows = @game.flight.windows
-  match @attempt.tick(@controls.next_push()) {
+
+  // Presses wait in the controls until the aim's notches have been asked for.
+  match @attempt.tick(if @attempt.notches == 0 { @controls.next_push() } else { :rest }) {
     :nothing => {}
     :bounce => for spark in sparks_of(@game, windows) { effects.show(spark) }
     :corner(_) => sound.fanfare()

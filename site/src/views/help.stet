@@ -37,7 +37,14 @@ pub view Help(on.close) {
       "A tap is one notch, and the badge keeps its shape. W, A, S and D work as the arrows do. "
       "The dotted line turns gold when it ends in a corner."
     </p>
-    <p>"Par or better earns three stars, and up to twice par earns two."</p>
+    <p>
+      "Rewind goes back a bounce and pauses, and Forward takes that back. While you're paused, each "
+      "tap moves your aim a notch, and the dotted line shows where it leads. Resume to fly it."
+    </p>
+    <p>
+      "Par or better earns three stars, and up to twice par earns two. Once you've rewound, or "
+      "resumed with an aim, the game is assisted until you restart, and earns two stars at most."
+    </p>
     <shortcuts.Sheet commands={commands.available}/>
     <footer><button class="primary" autofocus on.click={on.close()}>"Got it"</button></footer>
   </dialog.Dialog>

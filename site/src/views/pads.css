@@ -3,6 +3,7 @@
 .gauge { display: flex; align-items: center; gap: 3px; }
 .gauge span { border-radius: 1.5px; background: #1b153330; }
 .gauge .current { background: #4a35c9; }
+.gauge .aimed { background: var(--gold); box-shadow: 0 0 0 2px var(--ink); }
 
 @media (max-width: 44rem) {
   .pads { width: 100%; gap: 0.5rem; }

@@ -6,7 +6,7 @@ import ../state/play
 pub view Pads() {
   <div class="pads">
     <Pad push={:taller}><Icon name={icons.move_vertical}/>"Tall"</Pad>
-    <Gauge stretch={play.game.flight.badge.stretch}/>
+    <Gauge stretch={play.game.flight.badge.stretch} aim={play.aim}/>
     <Pad push={:wider}><Icon name={icons.move_horizontal}/>"Wide"</Pad>
   </div>
 }
@@ -29,16 +29,19 @@ view Pad(push: Push, children: view()) {
   </button>
 }
 
-// Each notch is drawn in the shape that it gives the badge.
-view Gauge(stretch: Stretch) {
+// Each notch is drawn in the shape that it gives the badge, and an aim has a ring round it.
+view Gauge(stretch: Stretch, aim: Stretch) {
+  live aiming = if aim == stretch { "" } else { ", aiming for shape {aim + max_stretch + 1}" }
+
   <div
     class="gauge"
     role="img"
-    aria-label="Shape {stretch + max_stretch + 1} of {2 * max_stretch + 1}, from tall to wide"
+    aria-label="Shape {stretch + max_stretch + 1} of {2 * max_stretch + 1}, from tall to wide{@aiming}"
   >
     for notch in -max_stretch..=max_stretch {
       <span
         class.current={notch == stretch}
+        class.aimed={notch == aim and aim != stretch}
         style.width="{(6 + notch) * 2}px"
         style.height="{(6 - notch) * 2}px"
       ></span>

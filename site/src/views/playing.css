@@ -18,6 +18,10 @@
 /* The weave is dimmed during play, so that the guide and the badge stand out from it. */
 .backdrop { opacity: 0.62; }
 
+/* There's always room for two lines, so that a pause doesn't bring a scroll bar. */
+.advice { min-height: 2.4em; line-height: 1.2; }
+.how-to-aim { margin: 0; color: var(--gold); text-align: center; text-wrap: balance; }
+
 /* Five keys share the row with the pads, so they lose their pictures sooner than the editor's. */
 .console :global(.chin) { justify-content: end; }
 .console :global(.pads) { margin-right: auto; }

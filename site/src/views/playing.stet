@@ -30,7 +30,9 @@ pub view Playing() {
       <Screen role="img" aria-label="The desktop">
         <g class="backdrop"><Weave game={play.game}/></g>
         <Scenery windows={play.game.flight.windows}/>
-        if not play.game.is_over() { <Guide flight={play.game.flight}/> }
+        if not play.game.is_over() {
+          <Guide flight={play.game.flight} notches={play.notches} ticks_left={play.game.ticks_left()}/>
+        }
         <Logo
           badge={play.game.flight.badge}
           dye={Dye.after(play.game.bounces)}
@@ -45,6 +47,11 @@ pub view Playing() {
         <Transport/>
       }
     </Monitor>
-    if play.phase != :over { <p class="hint">{play.stage.hint()}</p> }
+    <div class="advice">
+      if play.phase == :paused and not play.is_watching {
+        <p class="how-to-aim">"Tap Tall, Wide or the arrows to aim. Then press Resume or P."</p>
+      }
+      if play.phase != :over { <p class="hint">{play.stage.hint()}</p> }
+    </div>
   </main>
 }

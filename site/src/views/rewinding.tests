@@ -127,13 +127,17 @@ test "Rewind wakes a game that has gone to sleep, and Forward puts it back" {
   set_time_limit(120s)
   tab = open_muted("/#play")
   tab.set_frame_rate(4)
-  tab.click("Start")
+  for button in ["Start", "Pause"] { tab.click(button) }
+  for key in ["up", "right"] { tab.press(key) }
+  tab.click("Resume")
   wait(602s)
   asleep = moment(tab)
   expect tab.has_text(css(".verdict"), "393 bounces") and not tab.is_visible("Assisted")
   tab.click("Rewind")
   expect moment(tab) == (6.0, 26.0, "393") and tab.count(css(".ending")) == 0
   expect tab.is_visible("Assisted")
+  expect tab.attribute(css(".dots"), "points") == "14,34 6,26"
+    and tab.count(css(".guide rect")) == 0
   tab.click("Forward")
   expect moment(tab) == asleep and tab.is_visible("The screen went to sleep")
   tab.press("backspace")
