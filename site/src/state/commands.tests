@@ -27,6 +27,14 @@ test "help pauses the game, lets go of a held key, and keeps the arrows to itsel
   expect badge_size(tab) == (14.0, 10.0)
 }
 
+test "on a phone, help opens at its top, and explains rewinding and aiming" {
+  tab = open_muted("/#play")
+  tab.resize(390, 640)
+  tab.click("How to play")
+  for target in [css("dialog h2"), "Got it"] { expect 0.0 <= tab.bounding_box(target).y <= 600.0 }
+  for word in ["Rewind", "Forward", "aim", "assisted"] { expect tab.has_text(css("dialog"), word) }
+}
+
 test "the editor's shortcuts work, but not while its name is being typed" {
   tab = open_muted("/#make")
   tab.press_in("Paint, window 2", "delete")

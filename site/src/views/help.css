@@ -12,3 +12,13 @@
 .steps li { display: grid; align-content: start; margin: 0; }
 .steps b { font-size: 1.05rem; }
 .steps kbd { padding: 0 0.3em; border: 1px solid; background: none; color: inherit; font: inherit; }
+
+/* Got it has the focus, so it stays in view, or long help would open scrolled to its end. */
+footer {
+  position: sticky;
+  bottom: -1.5rem;
+  margin-bottom: -1.5rem;
+  padding: 0.6rem 0 1.2rem;
+  border-top: 1px solid #ffffff1f;
+  background: inherit;
+}

@@ -38,12 +38,17 @@ pub view Help(on.close) {
       "The dotted line turns gold when it ends in a corner."
     </p>
     <p>
-      "Rewind goes back a bounce and pauses, and Forward takes that back. While you're paused, each "
-      "tap moves your aim a notch, and the dotted line shows where it leads. Resume to fly it."
+      "Rewind, or Backspace, goes back a bounce and pauses, even if the screen has gone to sleep. "
+      "Forward, or Shift and Backspace, takes that back until you resume."
+    </p>
+    <p>
+      "While you're paused, each tap moves your aim a notch. The gauge shows the aim, and the "
+      "dotted line shows where it leads. Resume, and the badge stretches toward it."
     </p>
     <p>
       "Par or better earns three stars, and up to twice par earns two. Once you've rewound, or "
-      "resumed with an aim, the game is assisted until you restart, and earns two stars at most."
+      "resumed with an aim, the game is assisted until you restart. Its corner still opens the "
+      "next screen, but earns two stars at most. Screens keeps your run with the most stars."
     </p>
     <shortcuts.Sheet commands={commands.available}/>
     <footer><button class="primary" autofocus on.click={on.close()}>"Got it"</button></footer>
