@@ -46,6 +46,6 @@ view Verdict() {
 
   // A trial has no stars.
   if play.is_assisted and play.course is not none {
-    <p>"No third star after rewinding or aiming."</p>
+    <p>"Assisted by rewinding or aiming, so no third star."</p>
   }
 }

@@ -169,5 +169,5 @@ test "an assisted corner on a course earns two stars" {
   for button in ["Start", "Pause", "Wide", "Resume"] { tab.click(button) }
   wait(1s)
   expect tab.name_of(css(".verdict .stars")) == "2 of 3 stars"
-  expect tab.has_text(css(".verdict"), "No third star")
+  expect tab.has_text(css(".verdict"), "no third star")
 }

@@ -31,7 +31,11 @@ pub view Playing() {
         <g class="backdrop"><Weave game={play.game}/></g>
         <Scenery windows={play.game.flight.windows}/>
         if not play.game.is_over() {
-          <Guide flight={play.game.flight} notches={play.notches} ticks_left={play.game.ticks_left()}/>
+          <Guide
+            flight={play.game.flight}
+            notches={play.notches}
+            ticks_left={play.game.ticks_left()}
+          />
         }
         <Logo
           badge={play.game.flight.badge}

@@ -1,6 +1,6 @@
 // Reads back what the playing screen draws.
 import test_tabs { css, wait }
-import ../helpers { make_slope, number_in, open_muted, win_first_screen }
+import ../helpers { make_slope, number_in, open_muted, play_until, win_first_screen }
 
 with test_tabs
 
@@ -100,4 +100,34 @@ test "on any kind of desktop, played or watched, there's a hint exactly until th
     },
   )
   expect tab.count(css(".verdict")) == 1
+}
+
+test "at any size, the buttons alone rewind and aim, and nothing new covers or moves the desktop" {
+  set_time_limit(120s)
+  (width, height) = each((320, 568), (390, 800), (600, 320), (1280, 650), (1280, 720))
+  tab = open_muted("/#play")
+  tab.resize(width, height)
+  desktop = tab.bounding_box(css(".screen"))
+  for button in ["Start", "Rewind", "Tall", "Tall", "Resume"] {
+    if button == "Rewind" { play_until(tab, bounces: 1) }
+    tab.click(button)
+    expect tab.bounding_box(css(".screen")) == desktop
+      and not tab.overflows_horizontally(css("html"))
+    boxes =
+      tab.bounding_boxes(css(".screen, .caption, .monitor .mark, .chin button, .how-to-aim, .hint"))
+    for i, box in boxes {
+      expect box.x >= 0.0 and box.x + box.width <= F64(width)
+      expect boxes[..i].all(other => not other.overlaps(box))
+    }
+  }
+
+  for button in ["Tall", "Wide", "Rewind", "Forward", "Show me", "Restart", "Pause"] {
+    box = tab.bounding_box(button)
+    expect box.y + box.height <= F64(height) and not tab.overflows_horizontally(button)
+    if width < 1280 and button is "Rewind" | "Forward" { expect min(box.width, box.height) >= 44.0 }
+  }
+
+  wait(3s)
+  expect tab.has_text(css(".verdict"), "Top left, after 1 bounce.")
+  expect tab.bounding_box(css(".screen")) == desktop and not tab.overflows_horizontally(css("html"))
 }

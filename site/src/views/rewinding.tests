@@ -33,7 +33,7 @@ test "Rewind goes back a bounce at a time, and Forward returns to a corner that'
   tab.click("Resume")
   wait(3s)
   expect tab.texts(css(".verdict p"))
-    == ["Bottom right, after 3 bounces.", "No third star after rewinding or aiming."]
+    == ["Bottom right, after 3 bounces.", "Assisted by rewinding or aiming, so no third star."]
   expect tab.name_of(css(".verdict .stars")) == "2 of 3 stars"
   tab.press("backspace")
   expect moment(tab) == (86.0, 58.0, "3") and tab.is_visible("Assisted")
