@@ -1,4 +1,4 @@
-import ./game { max_ticks }
+import ./game { max_ticks, replay }
 import ./geometry { Point }
 import ./run_text
 
@@ -130,4 +130,79 @@ test "Rewind and Forward drop the aim, and aiming leaves Forward as it was" {
   attempt = aimed(attempt, "w")
   attempt.forward()
   expect attempt.notches == 0 and attempt.game.run.size == 30
+}
+
+type Ticks = Int where 0 <= it <= 40
+type Step = fly(Ticks, Push) | aim(Push) | rewind | forward
+
+// The ticket's words, done plainly. It keeps only moves, and plays them again for every question.
+data Model {
+  moves: List<Push> = [],
+  waiting: List<Push> = [],
+  rewound: List<List<Push>> = [],
+  is_assisted: Bool = false,
+}
+
+fn game_after(moves: [Push]) -> Game { replay(levels[3].desktop, moves) else panic("it starts") }
+
+fn Model.aim(self) -> Int {
+  game_after(@moves).flight.badge.stretch + @waiting.sum(push => push.change)
+}
+
+fn Model.take_step(edit self, step: Step) {
+  if game_after(@moves).is_won() { return }
+  match step {
+    :fly(ticks, push) => {
+      @is_assisted = @is_assisted or not @waiting.is_empty()
+      @rewound = []
+      for _ in 0..ticks {
+        @moves.push(if @waiting.is_empty() { push } else { @waiting.remove(0) })
+      }
+
+      @moves = game_after(@moves).run
+      if game_after(@moves).is_won() { @waiting = [] }
+    }
+    :aim(push) => {
+      gap = (@aim() + push.change).clamp(-4, 4) - game_after(@moves).flight.badge.stretch
+      @waiting = List.filled(gap.abs(), if gap > 0 { Push.wider } else { Push.taller })
+    }
+    :rewind => {
+      if @moves.is_empty() { return }
+      @rewound.push(@moves)
+      _ = @moves.pop()
+      bounces = game_after(@moves).bounces
+      while not @moves.is_empty() and game_after(@moves[..@moves.size - 1]).bounces == bounces {
+        _ = @moves.pop()
+      }
+
+      @waiting = []
+      @is_assisted = true
+    }
+    :forward => {
+      @moves = @rewound.pop() else return
+      @waiting = []
+    }
+  }
+}
+
+test "any flying, rewinding and aiming among pop-ups agrees with a plain model" (
+  steps: List<Step>,
+) {
+  var attempt = Attempt(:trial(levels[3].desktop)), model = Model {}
+  for step in steps {
+    match step {
+      :fly(ticks, push) => {
+        attempt.resume()
+        for _ in 0..ticks { _ = attempt.tick(push) }
+      }
+      :aim(push) => attempt.move_aim(push)
+      :rewind => attempt.rewind()
+      :forward => attempt.forward()
+    }
+
+    model.take_step(step)
+    expect attempt.game == game_after(model.moves) and attempt.aim() == model.aim()
+    expect attempt.is_assisted == model.is_assisted
+    expect attempt.can_forward() == not model.rewound.is_empty()
+  }
 }
