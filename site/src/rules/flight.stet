@@ -20,7 +20,7 @@ pub fn Flight.start(desktop: Desktop) -> Flight? {
   }
 
   if not is_clear(desktop.start.sweep(), desktop.windows) { return none }
-  Flight { badge: desktop.start, windows: desktop.windows }
+  Flight { badge: desktop.start, windows: copy desktop.windows }
 }
 
 // The badge takes one step, then stretches by one notch if it's asked to and has room, and then

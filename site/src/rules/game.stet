@@ -44,7 +44,7 @@ pub fn Game.start(desktop: Desktop) -> Game? {
     game.desktop == desktop and game.run.is_empty() and game.bounces == 0
   }
 
-  Game { desktop, flight: try Flight.start(desktop), turns: [desktop.start.center()] }
+  Game { desktop: copy desktop, flight: try Flight.start(desktop), turns: [desktop.start.center()] }
 }
 
 pub fn Game.is_won(self) -> Bool { @corner is not none }
@@ -119,6 +119,10 @@ pub fn Game.previous_bounce(self) -> Int {
 
   var flight = Flight.start(@desktop) else panic("this game did start"), latest = 0
   for tick in 1..@run.size {
+    invariant Flight.start(@desktop) is some(start) and flight == start.after_run(@run[..tick - 1])
+    invariant 0 <= latest < tick and (latest == 0 or @turns_at(latest))
+    invariant every later in latest + 1..tick { not @turns_at(later) }
+
     if flight.tick(@run[tick - 1]) != :nothing { latest = tick }
   }
 
