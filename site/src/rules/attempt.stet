@@ -85,6 +85,7 @@ pub fn Attempt.tick(edit self, push: Push) -> Contact {
   }
 
   claim @is_assisted == (old @is_assisted or old @notches != 0)
+  claim old @game.is_over() or not @can_forward()
   claim if @is_watching() and @game.is_over() { @game.is_won() }
 
   if @game.is_over() { return :nothing }
@@ -101,6 +102,16 @@ pub fn Attempt.tick(edit self, push: Push) -> Contact {
   contact = @game.tick(asked)
   @notches = if @game.is_over() { 0 } else { @notches - notch.change }
   contact
+}
+
+// The attempt one tick later. This is how claims elsewhere name a tick.
+pub fn Attempt.after(self, push: Push) -> Attempt {
+  claim never panics
+  claim terminates
+
+  var next = copy self
+  _ = next.tick(push)
+  next
 }
 
 pub fn Attempt.aim(self) -> Stretch { @game.flight.badge.stretch + @notches }
@@ -141,6 +152,8 @@ pub fn Attempt.rewind(edit self) {
       and not @game.is_over()
   }
 
+  claim if old @can_rewind() { @runs_ahead() == old @runs_ahead() + [old @game.run] }
+
   if not @can_rewind() { return }
   if @rewinds.is_empty() { @furthest = @game }
   @rewinds.push(@game.run.size)
@@ -154,12 +167,19 @@ pub fn Attempt.forward(edit self) {
     identical(self, old self)
   }
 
-  claim if old @can_forward() { @notches == 0 }
+  // It takes back the latest Rewind, and leaves the others to be taken back in turn.
+  claim if old @can_forward() {
+    @runs_ahead() + [@game.run] == old @runs_ahead() and @notches == 0
+  }
+
   claim @game.is_won() == old @game.is_won()
 
   @game = @furthest.as_of(@rewinds.pop() else return)
   @notches = 0
 }
+
+// The run of each game that Forward can bring back. It takes the last one first.
+pub spec fn Attempt.runs_ahead(self) -> [[Push]] { @rewinds.map(tick => @furthest.run[..tick]) }
 
 // The player's own solution, once they've hit a corner. One that they only watched doesn't count.
 pub fn Attempt.solved(self) -> Course? {

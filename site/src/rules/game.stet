@@ -96,6 +96,8 @@ pub fn Game.tick(edit self, push: Push) -> Contact {
 // later can show in it.
 pub fn Game.as_of(self, ticks: Int) -> Game {
   proved require 0 <= ticks <= @run.size
+  claim never panics
+  claim terminates
   claim result.desktop == @desktop and result.run == @run[..ticks]
   claim replay(@desktop, result.run) == result
   claim if ticks == @run.size { result == self } else { not result.is_over() }
@@ -114,6 +116,8 @@ pub spec fn Game.turns_at(self, tick: Int) -> Bool {
 // The tick of the latest bounce before the present tick, or 0 if there's none.
 pub fn Game.previous_bounce(self) -> Int {
   proved require not @run.is_empty()
+  claim never panics
+  claim terminates
   claim 0 <= result < @run.size and (result == 0 or @turns_at(result))
   claim every tick in result + 1..@run.size { not @turns_at(tick) }
 

@@ -37,7 +37,9 @@ view Verdict() {
         "Perfect corner!"
       }
     </h2>
-    if play.course is some(course) { <Stars earned={course.stars_for(play.game.bounces, play.is_assisted)}/> }
+    if play.course is some(course) {
+      <Stars earned={course.stars_for(play.game.bounces, play.is_assisted)}/>
+    }
     <p>"{corner.label}, after {@bounces}."</p>
   } else {
     <h2>"The screen went to sleep"</h2>

@@ -6,7 +6,11 @@ import ../rules/game { max_ticks }
 
 pub view Guide(flight: Flight, notches: Notches = 0, ticks_left: Size = max_ticks) {
   live ahead = forecast(flight, notches, ticks_left)
-  live stops = if @ahead.landings.last() == @ahead.end { @ahead.landings } else { @ahead.landings + [@ahead.end] }
+  live stops = if @ahead.landings.last() == @ahead.end {
+    @ahead.landings
+  } else {
+    @ahead.landings + [@ahead.end]
+  }
 
   // The line is drawn from its far end, so that its dots stay still as the badge eats them up.
   live points = ([flight.badge] + @stops).reversed().map(it => "{it.x},{it.y}").join(" ")
