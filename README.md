@@ -134,7 +134,23 @@ step. The proof stops at the list of threads, and drawing them is only tested.
   saved scores and random desktops all come through it. That the twelve do pass is only tested.
 - A course whose name the editor would accept reads back from its link, or from its saved text, as
   the same course.
-- Par and a run's stars are as "Playing" says.
+- Par and a run's stars are as "Playing" says, so an assisted corner never earns three.
+
+**Rewinding and aiming** (attempt.stet, game.stet, forecast.stet)
+
+- After any rewinding and aiming, the badge, the pop-ups, the path, the score and the time left are
+  exactly what the remaining moves make them from the start. Those moves are the run that's saved.
+- Rewind goes to the latest bounce before the present tick, or else to the start. Forward brings
+  back the moves that the latest Rewind took away, until the game is resumed. Both drop the aim, and
+  neither does anything after a corner or in a recorded run.
+- A press moves the aim one notch within the range, and changes nothing else. The aim's notches are
+  asked for one on each tick, and each only once.
+- If nothing is pressed, the badge lands exactly on the guide's landings, in those shapes, and the
+  game is won there exactly when the guide is on target. Drawing the guide is only tested.
+- A Rewind makes a game assisted, as does resuming with an aim, and it then stays so. Aiming alone,
+  or playing without an aim, doesn't.
+- The proof stops at those rules. That the page pauses, aims only while it's paused, and keeps other
+  presses until after the aim's notches, is only tested.
 
 **The remembered run** (remembered_run.stet)
 
@@ -154,8 +170,9 @@ page saves the bookmark and comes back to it is only tested.
   has gone to sleep or was only watched opens nothing, and nor does a link's course or a draft.
 - The screens on offer are the first, and each that has a saved run which solves it or the one
   before. No game shuts a screen.
-- After the player's corner, that screen's best run has no more bounces than this run had, or than
-  its best had before.
+- After the player's corner, that screen's best run is as good as this run, and as its best was
+  before, in the order that "Playing" gives. No game lowers a screen's stars, and an assisted one
+  never brings them up to three. A run that was saved with no mark is unassisted.
 - A screen can be played for progress only with an `Unlocked`, and only those rules make one. A link
   can hold a copy of any screen's desktop, which earns nothing.
 - The proof stops at the saved runs. That the page saves them when a game ends, and hands them to
@@ -164,13 +181,12 @@ page saves the bookmark and comes back to it is only tested.
 **Speed and aiming** (pacer.stet, controls.stet, desktop.stet, forecast.stet, app.stet)
 
 - The pacer gives a tick for every 50 ms, and gains or loses no time on any frame of up to a quarter
-  of a second. Only the frame loop moves the badge, which the compiler checks by Stet's experimental
-  model of pages. That the loop runs the ticks that the pacer gives is only tested.
+  of a second. Only the frame loop plays a new tick, which the compiler checks by Stet's
+  experimental model of pages. That the loop runs the ticks that the pacer gives is only tested.
 - The controls hand over each tap once and in order, and ask for nothing that isn't tapped or held.
 - A corner is counted as open, which is what makes it glow, exactly when the badge fits there in
   some shape once the pop-ups are gone.
-- The guide is counted as on target exactly when its last landing is in a corner. That its landings
-  are where the badge will go is only tested.
+- The guide is counted as on target exactly when its last landing is in a corner.
 
 **Keys and the draft** (app.stet, commands.stet). These rest on that model of pages too.
 
@@ -185,7 +201,8 @@ page saves the bookmark and comes back to it is only tested.
 - All that's drawn. The weave is read back from the page and the cloth, and compared with the
   badge's path step by step. One page test plays all twelve screens from the keyboard.
 - That "Paused" and "Recorded run" neither cover the desktop nor move it, at six sizes, and that a
-  game's hint goes when it's over.
+  game's hint goes when it's over. "Assisted", Rewind, Forward and the advice on aiming are checked
+  against the desktop at five sizes.
 - Which keys and fingers ask for which notch, how a held key repeats, pausing, and storage. A script
   in test/ tries a Colemak key in Chromium.
 - That the time allowed is ten minutes, and the total of stars.
@@ -205,4 +222,5 @@ The sound is run by a test, but nothing checks what it sounds like, or how the a
 It uses Stet's look, icons, dialog, toasts, menus, tooltips, shortcuts and undo. It leaves out tabs,
 since its three sections are links that Back should follow. It also leaves out extra/sortable and
 extra/gestures, which reorder lists and pan canvases, since the editor places things on a fixed
-grid.
+grid. Rewind doesn't use undo, which would keep a whole copy of the game for each bounce, and forget
+the oldest. It replays the run instead.
