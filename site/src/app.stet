@@ -37,7 +37,6 @@ fn key_down(event: KeyEvent) {
   // A key that stretches the badge is never a shortcut too, whatever letter it types.
   claim if play.press called { commands.carry_out never called }
 
-  keys.ignore_held_enter(event)
   if not keys.key_down(event) { commands.key_down(event) }
 }
 

@@ -25,12 +25,4 @@ pub fn key_down(event: KeyEvent) -> Bool {
   true
 }
 
-// A browser goes on clicking the focused button while Enter is held. Once the game has stopped,
-// that would make many Rewinds or notches of one press, or go on to whichever button gets the focus
-// next.
-pub fn ignore_held_enter(event: KeyEvent) {
-  is_stopped = place.current == :play and play.phase is :paused | :over
-  if is_stopped and event.key == "Enter" and event.repeat { event.prevent_default() }
-}
-
 pub fn key_up(event: KeyEvent) { play.release(event.code) }
