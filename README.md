@@ -54,10 +54,6 @@ The editor remembers one solving run, from the moment of a trial's corner:
 
 Progress, courses, the draft and its run are kept in the browser's storage.
 
-A reload of the playing page comes back to that tab's trial, random desktop or kept course, waiting
-at its start. A link comes back for as long as it's in the address. After any other reload, play
-goes on from the first unsolved screen.
-
 ### Going back, and aiming
 
 **Rewind** goes back to the latest bounce before the present tick, or else to the start, and pauses.
@@ -84,6 +80,25 @@ and stays so until it's restarted. An assisted corner opens the next screen, but
 most, on a screen or a course. Screens marks a best run that was assisted, and runs that were saved
 before there was a Rewind are unassisted. In a trial it counts as any other corner: the remembered
 run, par and links go by bounces, and carry no mark.
+
+### Reloading
+
+A reload of the playing page comes back to the game that was under way in that tab, whether it was
+running or paused, on a screen, a trial, a random desktop, a kept course or a link. Each tab has its
+own. It comes back paused, on the tick where it was left, with the same badge, pop-ups, bounces,
+weave and time left, and goes on as any paused game does.
+
+- The aim is dropped, and there's nothing to go forward to. An assisted game is still assisted, even
+  if it was rewound to its very start, and a reload doesn't make a game assisted.
+- Opening a different link begins at that link's start.
+- No game comes back before it's started, after Restart, once it's over, or during Show me. A reload
+  of any other page, such as Screens or Make, drops the game.
+- Nor does one come back if what's saved is damaged, if the browser couldn't save its latest tick,
+  or if the saved runs don't open its screen. No error is shown.
+
+When no game comes back, the playing page has that tab's trial, random desktop or kept course,
+waiting at its start. A link comes back for as long as it's in the address. After any other reload,
+play goes on from the first unsolved screen.
 
 ## Where the brief was open
 
