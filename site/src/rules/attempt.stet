@@ -5,7 +5,7 @@ import ./badge { Push, Stretch }
 import ./catalog { levels }
 import ./course { Course, solves }
 import ./flight { Contact }
-import ./game { Game }
+import ./game { Game, replay }
 import ./progress { BestRuns, Finish, has_best_as_good_as, has_opened, is_no_worse, stars_on }
 import ./stage { Stage }
 
@@ -55,6 +55,14 @@ pub fn Attempt.watch(stage: Stage) -> Attempt {
 
   game = new_game(stage)
   Attempt { stage, game, demo: stage.course()?.solution.run, furthest: game }
+}
+
+// The player's game after these moves, unless they end it. This is internal, so that the page can
+// only come by one through a saved game.
+internal fn Attempt.partway(stage: Stage, run: [Push], is_assisted: Bool) -> Attempt? {
+  game = try replay(stage.desktop(), run)
+  if game.is_over() { return none }
+  Attempt { stage, game, demo: none, is_assisted, furthest: game }
 }
 
 fn new_game(stage: Stage) -> Game {

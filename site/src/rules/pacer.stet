@@ -1,5 +1,6 @@
 // Turns the time between frames into whole ticks, so that the badge has the same speed on every
 // display.
+import json { Json }
 import ./game { ticks_per_second }
 
 // After a stall the game carries on from where it was, and doesn't leap ahead unseen.
@@ -11,6 +12,7 @@ pub type Pacer {
 }
   // The badge is drawn this far along its next step, and only one step is kept clear.
   claim 0.0 <= @progress <= 1.0
+pub Pacer is Json
 
 pub fn Pacer.new() -> Pacer { Pacer { progress: 0.0 } }
 
