@@ -12,6 +12,7 @@ pub type Pacer {
 }
   // The badge is drawn this far along its next step, and only one step is kept clear.
   claim 0.0 <= @progress <= 1.0
+
 pub Pacer is Json
 
 pub fn Pacer.new() -> Pacer { Pacer { progress: 0.0 } }

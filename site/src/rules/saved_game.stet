@@ -9,7 +9,7 @@ import ./progress { Finish }
 import ./run_text
 import ./stage { Stage }
 
-pub type SavedStage = level(LevelIndex) | other(Bookmark)
+pub type SavedStage = level(Int) | other(Bookmark)
 
 // The pacer says how far past its tick the badge is drawn.
 pub data SavedGame { stage: SavedStage, run: Text, is_assisted: Bool, pacer: Pacer }
@@ -34,7 +34,7 @@ pub fn of(attempt: Attempt, pacer: Pacer) -> SavedGame? {
 // This is none if what was saved isn't a game that the player may go on with.
 pub fn SavedGame.attempt(self, bests: [Finish?]) -> Attempt? {
   stage: Stage = match @stage {
-    :level(index) => :level(try progress.unlocked(bests, index))
+    :level(index) => :level(try progress.unlocked(bests, try LevelIndex.of(index)))
     :other(marked) => try marked.stage()
   }
 

@@ -62,9 +62,11 @@ test "a recorded run isn't saved, and nor is a game that's won or asleep" {
   expect of(drowsy.after(:rest), Pacer()) is none
 }
 
-test "a saved game doesn't open a screen" {
+test "a saved game doesn't open a screen, or name one that isn't there" {
   expect reloaded(Attempt(screen(4)), solved: 3) is none
   expect reloaded(Attempt(screen(4)), solved: 4) is not none
+  saved = of(Attempt(screen(0)), Pacer()) else panic("it's saved")
+  expect SavedGame { ..saved, stage: :level(each(-1, 12)) }.attempt(bests_after(12)) is none
 }
 
 test "moves that can't be read, or that end the game, aren't come back to" {

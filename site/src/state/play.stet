@@ -8,19 +8,26 @@ import ../rules/course { Course }
 import ../rules/inventor
 import ../rules/pacer { Pacer }
 import ../rules/progress
+import ../rules/saved_game
 import ../rules/sparks { sparks_of }
 import ../rules/stage { Stage }
 import ./effects
 import ./library
 import ./place
 import ./sound
+import ./tab_game
 
 pub type Phase = ready | running | paused | over
 
 // Each tab has its own, since each has its own game.
-live saved = storage.slot<Bookmark?>("hit-the-corner-playing", none, area: :session)
+live saved =
+  storage.slot<Bookmark?>("hit-the-corner-playing", none, area: :session, shows_notice: false)
 
-var attempt = Attempt(reloaded_stage() else :level(progress.first_unsolved(library.bests)))
+var reloaded = tab_game.load()
+
+var attempt = @reloaded?.attempt
+  else Attempt(reloaded_stage() else :level(progress.first_unsolved(library.bests)))
+
 pub live stage = @attempt.stage
 pub live game = @attempt.game
 pub live is_watching = @attempt.is_watching()
@@ -32,9 +39,24 @@ pub live aim = @attempt.aim()
 pub live solved = @attempt.solved()
 pub live next_stage = @attempt.next_stage()
 pub live course = @stage.course()
-pub var phase = Phase.ready
+pub var phase = if @reloaded is none { Phase.ready } else { Phase.paused }
 pub var controls = Controls()
-pub var pacer = Pacer()
+pub var pacer = @reloaded?.pacer else Pacer()
+
+// A running game is saved on each tick, and not on each frame.
+live under_way = match @phase {
+  :running => saved_game.of(@attempt, Pacer())
+  :paused => saved_game.of(@attempt, @pacer)
+  :ready | :over => none
+}
+
+// A phone may throw the tab away with no warning, so saving can't wait for the page to be left.
+// This also drops a saved game that the page didn't come back to.
+task save_game {
+  restart on @under_way
+
+  tab_game.save(@under_way)
+}
 
 fn reloaded_stage() -> Stage? {
   if place.current != :play or place.linked_course is not none { return none }

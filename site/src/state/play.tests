@@ -4,13 +4,14 @@ import ../helpers { badge_center, make_slope, move_badge, number_in, open_muted 
 
 with test_tabs
 
-test "a reload during a trial comes back to that trial, waiting at its start" {
+test "a reload after Restart in a trial comes back to that trial, waiting at its start" {
   tab = make_slope()
   tab.click("Solve it")
   tab.press("up")
   tab.press("up")
   wait(1s)
   expect tab.texts(css("#bounces")) != ["0"]
+  tab.click("Restart")
   tab.reload()
   wait(1s)
   expect tab.texts(css(".marquee")) == ["Trial run My Desktop Bounces 0"]
@@ -55,8 +56,15 @@ test "however a desktop was opened, and whatever was played before, a reload com
     open_by(tab, way)
     at_start = picture(tab)
     for _ in 0..2 {
-      tab.click("Start")
-      wait(200ms)
+      for button in ["Start", "Pause"] {
+        tab.click(button)
+        wait(200ms)
+      }
+
+      left = picture(tab)
+      tab.reload()
+      expect picture(tab) == left and left != at_start
+      tab.click("Restart")
       tab.reload()
       expect picture(tab) == at_start
     }
