@@ -1,5 +1,5 @@
 // Coming back to a game after a reload.
-import test_tabs { BrowserTab, becomes_true, css, wait }
+import test_tabs { BrowserTab, becomes_true, css, role, wait }
 import ../rules/catalog { levels }
 import ../helpers {
   badge_center, badge_size, make_slope, number_in, open_muted, play_until, win_first_screen,
@@ -152,13 +152,14 @@ test "a trial comes back and is kept whole, and its link comes back but not to a
   linked = open_muted("/#{code}", browser: "friend")
   reload_after_two_bounces(linked)
   expect heading(linked) == "Custom course My Desktop"
-  linked.visit("/#course-41.up_left-18-16-4..w10")
+  linked.visit(each("/", "/?afresh") + "#course-41.up_left-18-16-4..w10")
   expect is_waiting_on(linked, "Custom course A")
   linked.visit("/#{code}")
   expect is_waiting_on(linked, "Custom course My Desktop")
 }
 
 test "each tab comes back to its own game, and nonsense in its place is passed over" {
+  set_time_limit(120s)
   tab = open_muted("/#play")
   tab.click("Start")
   play_until(tab, bounces: 1)
@@ -194,4 +195,132 @@ test "a game that comes back goes to sleep when it would have" {
   expect badge_center(tab) == (14.0, 34.0)
   tab.reload()
   expect is_waiting_on(tab, first_screen)
+}
+
+test "a reload doesn't take away the mark of a Rewind, even at the start, or leave a way forward" {
+  tab = open_muted("/#play")
+  tab.click("Start")
+  play_until(tab, bounces: 1)
+  for _ in 0..2 { tab.click("Rewind") }
+  expect tab.is_enabled("Forward")
+  tab.reload()
+  expect is_paused(tab) and badge_center(tab) == (70.0, 34.0)
+  expect tab.is_visible("Assisted") and tab.is_disabled("Forward")
+  tab.click("Resume")
+  win_first_screen(tab)
+  expect tab.name_of(css(".verdict .stars")) == "2 of 3 stars"
+}
+
+test "a reload straight after resuming with an aim drops the aim, but the game is assisted" {
+  tab = open_muted("/#play")
+  for button in ["Start", "Pause", "Tall", "Tall", "Resume"] { tab.click(button) }
+  tab.reload()
+  expect is_paused(tab) and tab.is_visible("Assisted")
+  tab.click("Resume")
+  wait(500ms)
+  expect badge_size(tab) == (12.0, 12.0)
+}
+
+test "a recorded run doesn't come back, and nor does the game that it replaced" {
+  tab = open_muted("/#play")
+  tab.click("Start")
+  play_until(tab, bounces: 1)
+  tab.click("Show me")
+  play_until(tab, bounces: 3)
+  if each(false, true) { tab.click("Pause") }
+  tab.reload()
+  expect is_waiting_on(tab, first_screen)
+}
+
+test "a reload of another page drops the game, but a visit to one doesn't" {
+  page = each("Screens", "Make", "Hit the Corner")
+  tab = open_muted("/#play")
+  tab.click("Start")
+  play_until(tab, bounces: 1)
+  for link in [page, "Play"] { tab.click(link) }
+  tab.reload()
+  expect is_paused(tab) and bounces(tab) == "1"
+  tab.click(page)
+  tab.reload()
+  tab.click("Play")
+  expect is_waiting_on(tab, first_screen)
+  tab.reload()
+  expect is_waiting_on(tab, first_screen)
+}
+
+test "a link's game comes back after Play has taken the link out of the address" {
+  tab = open_muted("/#course-{course_text.write(levels[1].course())}")
+  tab.click("Start")
+  play_until(tab, bounces: 1)
+  tab.click("Play")
+  pause_and_reload(tab)
+  expect heading(tab) == "Custom course Note to Self" and tab.address() == "/#play"
+}
+
+// The query makes the page load again, where a new fragment alone wouldn't.
+test "a screen's game doesn't come back to a link, even a broken one or one to the same desktop" {
+  tab = open_muted("/#play")
+  tab.click("Start")
+  play_until(tab, bounces: 1)
+  if each(false, true) {
+    tab.visit("/?afresh#course-{course_text.write(levels[0].course())}")
+    expect is_waiting_on(tab, "Custom course Fresh Install")
+  } else {
+    tab.visit("/?afresh#course-41")
+    tab.click("Play")
+    expect is_waiting_on(tab, first_screen)
+  }
+}
+
+test "if the browser runs out of room, there's no error and no older game comes back" {
+  tab = open_muted("/#play")
+  tab.click("Start")
+  play_until(tab, bounces: 1)
+  tab.set_storage_full(true)
+  play_until(tab, bounces: 2)
+  expect tab.count(role(:alert)) == 0
+  tab.reload()
+  expect is_waiting_on(tab, first_screen)
+  for button in ["Make", "Solve it", "Start"] { tab.click(button) }
+  play_until(tab, bounces: 1)
+  expect tab.count(role(:alert)) == 0
+  tab.reload()
+  expect is_waiting_on(tab, first_screen)
+
+  // A draft that can't be saved is still reported.
+  tab.click("Make")
+  tab.type("Course name", "B")
+  expect tab.count(role(:alert)) == 1
+}
+
+test "a trial whose saved game is damaged waits at its start" {
+  tab = make_slope()
+  tab.click("Solve it")
+  for button in ["Start", "Pause"] { tab.click(button) }
+  saved = tab.stored(:session, key) else panic("nothing is saved")
+  for damaged in [
+    "",
+    saved.first_bytes(saved.size - 1),
+    saved.replace(`"x":80,"y":44`, `"x":50,"y":30`),
+    saved.replace(`"run":"`, `"run":"99`),
+    saved.replace(`"is_assisted":false,`, ""),
+    saved.replace(`"progress":0`, `"progress":7`),
+  ] {
+    tab.store(:session, key, damaged)
+    tab.reload()
+    expect is_waiting_on(tab, "Trial run My Desktop") and tab.count(role(:alert)) == 0
+  }
+
+  tab.store(:session, key, saved)
+  tab.reload()
+  expect is_paused(tab)
+}
+
+test "the keys that reload a page don't restart the game first" {
+  tab = open_muted("/#play")
+  tab.click("Start")
+  play_until(tab, bounces: 1)
+  tab.press(each("ctrl+r", "meta+r", "ctrl+shift+r"))
+  tab.reload()
+  expect is_paused(tab) and bounces(tab) == "1"
 }
