@@ -60,6 +60,17 @@ pub fn Attempt.watch(stage: Stage) -> Attempt {
 // The player's game after these moves, unless they end it. This is internal, so that the page can
 // only come by one through a saved game.
 internal fn Attempt.partway(stage: Stage, run: [Push], is_assisted: Bool) -> Attempt? {
+  claim (result is not none) == (replay(stage.desktop(), run) is some(game) and not game.is_over())
+  claim if result is some(back) {
+    back.stage == stage
+      and back.game.run == run
+      and replay(stage.desktop(), run) == back.game
+      and back.is_assisted == is_assisted
+      and back.notches == 0
+      and not back.can_forward()
+      and not back.is_watching()
+  }
+
   game = try replay(stage.desktop(), run)
   if game.is_over() { return none }
   Attempt { stage, game, demo: none, is_assisted, furthest: game }
