@@ -176,8 +176,18 @@ step. The proof stops at the list of threads, and drawing them is only tested.
 - The proof stops at those rules. That the page saves the run at the corner, and what its buttons
   offer and keep, is only tested. That a kept course's name will do is checked on every call.
 
-**Reloads** (bookmark.stet). A trial or a course reads back from its bookmark as it was. That the
-page saves the bookmark and comes back to it is only tested.
+**Reloads** (saved_game.stet, bookmark.stet)
+
+- The player's unfinished game, on an open screen, a course or a trial, reads back with the same
+  moves, badge, pop-ups, path, score and time left. It's assisted exactly if it was, and has no aim
+  and nothing to go forward to. So its corner has the whole run, as any other has.
+- Whatever was saved, a game that's read back is exactly what those moves make it from the start. It
+  isn't over, and isn't on a screen that's shut. Someone who edits the browser's storage can still
+  change the moves, or the mark of being assisted.
+- A recorded run, or a game that's over, gives nothing to save.
+- A trial or a course reads back from its bookmark as it was.
+- The proof stops at those rules. Writing them as JSON, when the page saves and drops them, which
+  addresses come back to them, and that the badge stays still until you resume, are only tested.
 
 **Opening screens** (progress.stet, attempt.stet)
 
@@ -238,4 +248,5 @@ It uses Stet's look, icons, dialog, toasts, menus, tooltips, shortcuts and undo.
 since its three sections are links that Back should follow. It also leaves out extra/sortable and
 extra/gestures, which reorder lists and pan canvases, since the editor places things on a fixed
 grid. Rewind doesn't use undo, which would keep a whole copy of the game for each bounce, and forget
-the oldest. It replays the run instead.
+the oldest. It replays the run instead. The game under way isn't kept in a storage slot, which
+couldn't remove an older save when there's no room for the latest.
