@@ -14,6 +14,7 @@ STATE = """new Promise(done => requestAnimationFrame(() => requestAnimationFrame
   document.querySelector("[aria-label=Sound]")?.getAttribute("aria-pressed"),
   document.querySelectorAll("dialog[open]").length,
 ]))))"""
+RESTART = """[...document.querySelectorAll("button")].find(it => it.textContent == "Restart").click()"""
 READY, RUNNING = ["Start", "true", 0], ["Pause", "true", 0]
 
 
@@ -64,6 +65,9 @@ def check(tab, address):
 
         if (state := tab.state()) != RUNNING:
             sys.exit(f"{code}, typing {key}, should only set the badge off, but left {state}.")
+
+        # The next visit would come back to a game that was left under way.
+        tab.call("Runtime.evaluate", expression=RESTART)
 
 
 def main():
