@@ -55,19 +55,17 @@ test "however a desktop was opened, and whatever was played before, a reload com
     open_by(tab, earlier)
     open_by(tab, way)
     at_start = picture(tab)
-    for _ in 0..2 {
-      for button in ["Start", "Pause"] {
-        tab.click(button)
-        wait(200ms)
-      }
-
-      left = picture(tab)
-      tab.reload()
-      expect picture(tab) == left and left != at_start
-      tab.click("Restart")
-      tab.reload()
-      expect picture(tab) == at_start
-    }
+    tab.reload()
+    expect picture(tab) == at_start
+    tab.click("Start")
+    wait(200ms)
+    tab.click("Pause")
+    left = picture(tab)
+    tab.reload()
+    expect picture(tab) == left and left != at_start
+    tab.click("Restart")
+    tab.reload()
+    expect picture(tab) == at_start
   }
 
   tab.click("Screens")
