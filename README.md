@@ -120,8 +120,12 @@ Changing any of the first three can stop saved runs and shared links from solvin
 
 ### Proved
 
-These hold for every desktop and everything that a player can press. The rules of flight hold in a
-game on the page and in a replay, since each is proved to be one tick of the flight for each push.
+These rules hold for every desktop and every run of moves, both in play and in a replay.
+
+Apart from "Keys and the draft", the proofs cover the rules and not the page around them. What the
+page draws, what it hands to the rules, and what it saves and when, are only tested. And someone who
+edits the browser's storage can put a solving run there, or change a game's moves or its mark of
+being assisted.
 
 **The badge** (flight.stet, laws.stet, game.stet)
 
@@ -139,14 +143,13 @@ game on the page and in a replay, since each is proved to be one tick of the fli
 - The score is the number of times that it has turned, not counting the corner.
 
 **The weave** (weave.stet). A thread covers a step of the grid exactly when the badge has taken that
-step. The proof stops at the list of threads, and drawing them is only tested.
+step.
 
 **Courses** (course.stet, course_text.stet)
 
-- Every course has been solved. That's checked on every call: the one function that makes a `Course`
-  replays its run. It's proved to give a course exactly when the run, by the rules above, first hits
-  a corner on its last tick and within the time allowed. The twelve screens, links, saved courses,
-  saved scores and random desktops all come through it. That the twelve do pass is only tested.
+- Every course has been solved. That's checked on every call, by replaying its run: for the twelve
+  screens, links, kept courses, saved scores and random desktops. The check is proved to pass
+  exactly when the run first hits a corner on its last tick, within the time allowed.
 - A course whose name the editor would accept reads back from its link, or from its saved text, as
   the same course.
 - Par and a run's stars are as "Playing" says, so an assisted corner never earns three.
@@ -158,14 +161,12 @@ step. The proof stops at the list of threads, and drawing them is only tested.
 - Rewind goes to the latest bounce before the present tick, or else to the start. Forward brings
   back the moves that the latest Rewind took away, until the game is resumed. Both drop the aim, and
   neither does anything after a corner or in a recorded run.
-- A press moves the aim one notch within the range, and changes nothing else. The aim's notches are
-  asked for one on each tick, and each only once.
-- If nothing is pressed, the badge lands exactly on the guide's landings, in those shapes, and the
-  game is won there exactly when the guide is on target. Drawing the guide is only tested.
+- A press while aiming moves the aim one notch within the range, and changes nothing else. On
+  resuming, the badge asks for the aim's notches, one on each tick, and each only once.
+- If nothing is pressed, the badge lands exactly where the dotted line says, in those shapes. The
+  line is gold exactly when it ends in a corner, and the game is then won there.
 - A Rewind makes a game assisted, as does resuming with an aim, and it then stays so. Aiming alone,
   or playing without an aim, doesn't.
-- The proof stops at those rules. That the page pauses, aims only while it's paused, and keeps other
-  presses until after the aim's notches, is only tested.
 
 **The remembered run** (remembered_run.stet)
 
@@ -173,21 +174,17 @@ step. The proof stops at the list of threads, and drawing them is only tested.
   to a worse run on the same desktop.
 - The draft is counted as solved exactly when it's the same desktop as that run's. The course on
   offer is then that very draft, with that run, which solves it.
-- The proof stops at those rules. That the page saves the run at the corner, and what its buttons
-  offer and keep, is only tested. That a kept course's name will do is checked on every call.
+- A course is kept only under a name that the editor accepts. That's checked on every call.
 
 **Reloads** (saved_game.stet, bookmark.stet)
 
-- The player's unfinished game, on an open screen, a course or a trial, reads back with the same
-  moves, badge, pop-ups, path, score and time left. It's assisted exactly if it was, and has no aim
-  and nothing to go forward to. So its corner has the whole run, as any other has.
-- Whatever was saved, a game that's read back is exactly what those moves make it from the start. It
-  isn't over, and isn't on a screen that's shut. Someone who edits the browser's storage can still
-  change the moves, or the mark of being assisted.
-- A recorded run, or a game that's over, gives nothing to save.
-- A trial or a course reads back from its bookmark as it was.
-- The proof stops at those rules. Writing them as JSON, when the page saves and drops them, which
-  addresses come back to them, and that the badge stays still until you resume, are only tested.
+- Once it's saved, the player's unfinished game on an open screen, a course or a trial reads back
+  with the same moves, badge, pop-ups, path, score and time left. It's assisted exactly if it was,
+  and has no aim and nothing to go forward to. So its corner has the whole run, as any other has.
+- Whatever was saved, a game that's read back is exactly what its moves make it from the start. It
+  isn't over, and isn't on a screen that's shut.
+- A recorded run, or a game that's over, is never made into a saved game.
+- A tab's trial or course reads back as it was, even with no game under way.
 
 **Opening screens** (progress.stet, attempt.stet)
 
@@ -198,28 +195,26 @@ step. The proof stops at the list of threads, and drawing them is only tested.
 - After the player's corner, that screen's best run is as good as this run, and as its best was
   before, in the order that "Playing" gives. No game lowers a screen's stars, and an assisted one
   never brings them up to three. A run that was saved with no mark is unassisted.
-- A screen can be played for progress only with an `Unlocked`, and only those rules make one. A link
-  can hold a copy of any screen's desktop, which earns nothing.
-- The proof stops at the saved runs. That the page saves them when a game ends, and hands them to
-  these rules, is only tested. Someone who edits the browser's storage can put a solving run there.
+- A screen can be played only if those rules have opened it. A link can hold a copy of any screen's
+  desktop, but its corner adds nothing to your progress.
 
-**Speed and aiming** (pacer.stet, controls.stet, desktop.stet, forecast.stet, app.stet)
+**Speed, taps and glowing corners** (pacer.stet, controls.stet, desktop.stet)
 
-- The pacer gives a tick for every 50 ms, and gains or loses no time on any frame of up to a quarter
-  of a second. Only the frame loop plays a new tick, which the compiler checks by Stet's
-  experimental model of pages. That the loop runs the ticks that the pacer gives is only tested.
+- A tick is due every 50 ms, and no time is gained or lost on a frame of up to a quarter of a
+  second. A longer frame counts as a quarter of a second and slows the game, which is only tested.
 - The controls hand over each tap once and in order, and ask for nothing that isn't tapped or held.
-- A corner is counted as open, which is what makes it glow, exactly when the badge fits there in
-  some shape once the pop-ups are gone.
-- The guide is counted as on target exactly when its last landing is in a corner.
+  A pause, a Rewind or a new game drops any taps that are still waiting, which isn't proved.
+- A corner glows exactly when the badge fits there in some shape once the pop-ups are gone.
 
-**Keys and the draft** (app.stet, commands.stet). These rest on that model of pages too.
+**Keys and the draft** (app.stet, commands.stet, drafting.stet). These are about the page itself, so
+they rest on Stet's experimental model of pages.
 
+- No key or click plays a new tick. Only the frame loop does.
 - A key that stretches the badge never runs a shortcut as well. Of the shortcuts, only Undo and Redo
   repeat while they're held.
-- Edit a copy replaces the draft only if the player agrees, or it's found to be spare. It's never
-  found so while it's solved by a remembered run that isn't kept. That a spare draft is also
-  untouched or kept, and that the page asks about the right draft and run, is only tested.
+- Edit a copy asks first, unless its check finds that nothing would be lost. That check never passes
+  a draft that's solved by a remembered run which isn't kept. That it also stops for any other
+  unkept draft, and is given the right draft and run, is only tested.
 
 ### Only tested
 
@@ -230,10 +225,17 @@ step. The proof stops at the list of threads, and drawing them is only tested.
   against the desktop at five sizes.
 - Which keys and fingers ask for which notch, how a held key repeats, pausing, and storage. A script
   in test/ tries a Colemak key in Chromium.
-- That the time allowed is ten minutes, and the total of stars.
+- That the frame loop plays the ticks that are due, that presses aim only during a pause, and that
+  later presses wait for the aim's notches.
+- That a corner's run is saved, and what the buttons then offer and keep.
+- When the game under way is saved or dropped, writing it as JSON, which addresses come back to it,
+  and that the badge stays still until you resume.
+- That each of the twelve recorded runs solves its screen, that the time allowed is ten minutes, and
+  the total of stars.
 - The editor and its Undo, the solver, random desktops, near misses, and the threads' colors.
 
-The sound is run by a test, but nothing checks what it sounds like, or how the animations look.
+The sound is run by a test, but nothing checks what it sounds like, how the animations look, or what
+Copy link does when the browser refuses the clipboard.
 
 ## The code
 
