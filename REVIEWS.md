@@ -53,3 +53,82 @@ All of it was on the built page, in Chromium. No real phone or other browser was
   keys pressed in the help and in the name field.
 - A link with 16 windows, 11,669 ticks and 654 bounces. It reloaded in 0.2 s, kept 20 ticks a second
   with the processor slowed four times, and was won, kept and saved as an SVG.
+
+## 2027-01-09, a second review, at adac5e4
+
+Three more bugs, worst first. Each takes an unusual path, and none touches a proved rule. The code
+hasn't changed since the review above, so its bug is still open too.
+
+### Bug: after Back from a link, a reload loses the paused game, or brings back another
+
+**Input.** Begin with nothing saved, with the page at its folder's address and `#play`.
+
+1. On screen 1, press Start, and pause after 3 bounces.
+2. In the same tab, open a course's link in a way that loads the page afresh. One with `?from=chat`
+   or `index.html` before the `#` does, as does a plain link clicked on another page of the same
+   site. This is a course named Gift:
+   `?from=chat#course-47696674.down_left-70-34-4..5w3w3w3w118`
+3. Press the browser's Back. Screen 1 is there again, paused with its 3 bounces.
+4. Reload.
+
+**The right answer** is screen 1, paused with 3 bounces. README.md says that "a reload of the playing
+page comes back to the game that was under way in that tab", and that game was on the screen.
+
+**What it did.** It showed screen 1 at its start, and the game was gone, with no warning. If Gift had
+been started and paused in step 2, the reload showed Gift, paused, in place of screen 1. It didn't
+happen when the link was clicked on a different site.
+
+### Bug: Undo can't bring back a replaced draft after 1,000 steps, though the question says it can
+
+**Input.** Keep any course. In Make, add a Music window to the draft. In Screens, press Edit a copy
+on the course, and then Replace. Click the badge, and move it to and fro with ← and → for 1,000
+steps. Each repeat of a held key is a step, so that's about 35 seconds at 30 repeats a second. Then
+Undo as far as it goes.
+
+**The right answer** is the draft with the Music window. The player agreed to replace it on being told
+"Undo can bring the draft back, but only until you close or reload this page", and did neither.
+
+**What it did.** Undo stopped at the copy, and the draft was gone for good. After 999 steps it does
+come back. Unlike the case in the review above, this needs no second tab.
+
+### Bug: an arrow key panics after Delete or Undo during a drag
+
+**Input.** In Make, with the first draft, press the mouse on the Paint window and drag it a little.
+With the button still down, press Delete. The window is still drawn. Press →.
+
+**The right answer** is that the key does nothing, since its window has been closed.
+
+**What it did.** It panicked with "index out of range", and the page said "Something went wrong."
+Nothing was lost. Ctrl+Z in place of Delete does the same, while dragging a window that was just
+added. Doing it to Notes doesn't panic, but → then moves Paint, which wasn't selected.
+
+### For the owner to decide
+
+- **One click ends a long game, with no question.** Show me does, and so does pressing the patch in
+  Screens of the very screen that's paused, which looks like the way back to it.
+- **A short window under 576 pixels wide opens with the desktop out of view.** At 568 by 320, a small
+  phone on its side, the page scrolls to Start and leaves 47 of the desktop's 330 pixels showing.
+  The whole desktop and the pads can't be seen together. A laptop zoomed to 250% is much the same.
+- **On a touch screen under 355 pixels wide, the menu bar runs off the side.** At 320, How to play is
+  out of sight. The test for spilling over goes down only to 360.
+- **Pause ignores a second finger.** While one thumb held Wide, a tap on Pause did nothing.
+- **Screens is slow to open after long games.** With twelve best runs of about a minute each it took
+  2 s to draw, and with three minutes each, 5 s. With nine of about nine minutes it took 10 s. That
+  was with no GPU.
+
+### What was tried
+
+All of it was on the released page, in Chromium, with touch emulated. No real phone or other browser
+was tried, and nobody has yet listened to the sound. Apart from what's above, it held up.
+
+- Serving it from a folder, as `index.html` and with a query. Links whose `~` has become `%7E`.
+- Back to a page that the browser had kept, after another tab had edited the draft and won a screen.
+- Touch at eleven sizes from 320 to 1,180 wide: playing to a corner, and dragging in the editor. Two
+  fingers on the pads, a long press, and a pad or Space held through the corner.
+- A double click on Delete, five deletions in a row, and Undo from another page. Letters and Delete
+  in the Add window menu, shortcuts after the focused button has gone, and Caps Lock.
+- Sixty random desktops. Each came within 0.4 s, and a separate model agreed that its run solves it.
+  The page also agreed with that model on which of 36 long saved runs solve their screens.
+- A shaft in which the badge bounces on every tick. After 11,500 bounces it reloaded, kept 20 ticks
+  a second, and rewound at once.
+- A saved pattern, opened as a file by itself and looked at.
