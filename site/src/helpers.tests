@@ -84,3 +84,13 @@ pub fn win_in_none(tab: BrowserTab) {
   wait(2s)
   expect tab.texts(css(".verdict p")) == ["Bottom right, after 0 bounces."]
 }
+
+// Keeps the slope as My Desktop, and stays at its trial's ending.
+pub fn keep_slope() -> BrowserTab {
+  tab = make_slope()
+  tab.click("Solve it")
+  win_in_none(tab)
+  tab.click("Keep course")
+  tab.set_frame_rate(60)
+  tab
+}

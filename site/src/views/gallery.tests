@@ -1,6 +1,6 @@
-import test_tabs { becomes_true, css, wait }
+import test_tabs { BrowserTab, becomes_true, css, wait }
 import ../rules/catalog { levels }
-import ../helpers { open_muted, badge_center, win_first_screen }
+import ../helpers { badge_center, keep_slope, open_muted, play_until, win_first_screen }
 
 with test_tabs
 
@@ -86,4 +86,46 @@ test "a better run on a solved screen takes the place of the one that was saved"
   tab.visit("/#screens")
   tab.reload()
   expect tab.texts(css(".quilt li p"))[0] == "Best 3, par 6"
+}
+
+fn press_patch(tab: BrowserTab, name: Str) {
+  tab.click("Screens")
+  tab.click("Play {name}")
+}
+
+test "a screen's patch returns to its paused game, with its aim and its way forward" {
+  tab = open_muted("/#play")
+  tab.click("Start")
+  play_until(tab, bounces: 3)
+  tab.click("Pause")
+  (x, y) = badge_center(tab)
+  tab.click("Rewind")
+  tab.press("up")
+  press_patch(tab, "Fresh Install")
+  expect tab.is_visible("Paused") and tab.is_visible("Assisted")
+  expect badge_center(tab) == (10.0, 6.0) and tab.texts(css("#bounces")) == ["3"]
+  expect tab.name_of(css(".gauge")) == "Shape 5 of 9, from tall to wide, aiming for shape 4"
+  tab.click("Forward")
+  expect badge_center(tab) == (x.floor(), y.floor())
+}
+
+test "a kept course's patch returns to its game until that's over, and another patch doesn't" {
+  tab = keep_slope()
+  press_patch(tab, "My Desktop")
+  for _ in 0..2 { tab.press("up") }
+  play_until(tab, bounces: 1)
+  tab.click("Pause")
+  paused_at = badge_center(tab)
+  press_patch(tab, "My Desktop")
+  tab.reload()
+  expect tab.is_visible("Paused") and badge_center(tab) == paused_at
+  tab.click("Resume")
+  wait(5s)
+  expect tab.texts(css(".verdict p")) == ["Top right, after 3 bounces."]
+  press_patch(tab, "My Desktop")
+  expect badge_center(tab) == (80.0, 44.0)
+  for button in ["Start", "Pause"] { tab.click(button) }
+  press_patch(tab, "Fresh Install")
+  expect tab.texts(css("h1")) == ["Fresh Install"] and tab.is_visible("Start")
+  expect badge_center(tab) == (70.0, 34.0)
 }
