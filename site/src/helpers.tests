@@ -20,6 +20,13 @@ pub fn badge_center(tab: BrowserTab) -> (F64, F64) {
   )
 }
 
+// The playing page's heading, score, marks, badge and aim, and how many of its buttons are off.
+pub fn game_shown(tab: BrowserTab) -> Text {
+  (x, y) = badge_center(tab)
+  "{tab.texts(css(".marquee, .monitor > p")).join(", ")}, at {x},{y}, "
+    + "{tab.attribute(css(".gauge"), "aria-label") else ""}, {tab.count(css("button:disabled"))} off"
+}
+
 // Holding the right arrow solves the first screen, in three bounces.
 pub fn win_first_screen(tab: BrowserTab) {
   tab.key_down("right")

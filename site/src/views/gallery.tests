@@ -1,6 +1,6 @@
 import test_tabs { BrowserTab, becomes_true, css, wait }
 import ../rules/catalog { levels }
-import ../helpers { badge_center, keep_slope, open_muted, play_until, win_first_screen }
+import ../helpers { badge_center, game_shown, keep_slope, open_muted, play_until, win_first_screen }
 
 with test_tabs
 
@@ -128,4 +128,84 @@ test "a kept course's patch returns to its game until that's over, and another p
   press_patch(tab, "Fresh Install")
   expect tab.texts(css("h1")) == ["Fresh Install"] and tab.is_visible("Start")
   expect badge_center(tab) == (70.0, 34.0)
+}
+
+// A and B differ only in name. The twin is A with its windows in the other order, which the page
+// counts as the course that's kept.
+const course_a = "41.up_left-18-16-4.music-40-10-60-30~files-70-40-90-50.w10"
+const course_b = "42.up_left-18-16-4.music-40-10-60-30~files-70-40-90-50.w10"
+const twin_of_a = "41.up_left-18-16-4.files-70-40-90-50~music-40-10-60-30.w10"
+
+// Each way of coming to a game, with the patch that the game belongs to.
+table Origin   | patch: Str? {
+  screen       | "Fresh Install"
+  kept         | "A"
+  link         | "A"
+  twin_link    | "A"
+  screens_link | none
+  trial        | none
+}
+
+table Progress | is_under_way: Bool {
+  waiting      | false
+  running      | true
+  aiming       | true
+  rewound      | true
+  over         | false
+  watching     | false
+}
+
+fn set_up(tab: BrowserTab, origin: Origin, progress: Progress) {
+  press_patch(tab, "Note to Self")
+  match origin {
+    :screen => press_patch(tab, "Fresh Install")
+    :kept => press_patch(tab, "A")
+    :link => tab.visit("/#course-{course_a}")
+    :twin_link => tab.visit("/#course-{twin_of_a}")
+    :screens_link => tab.visit("/#course-{course_text.write(levels[0].course())}")
+    :trial => for button in ["Screens", "Edit a copy of A", "Solve it"] { tab.click(button) }
+  }
+
+  match progress {
+    :waiting => {}
+    :over => if origin is :screen | :screens_link {
+      win_first_screen(tab)
+    } else {
+      tab.press("right")
+      wait(2s)
+    }
+    :watching => if origin != :trial { tab.click("Show me") }
+    :running | :aiming | :rewound => {
+      tab.click("Start")
+      wait(1s)
+      if progress == :rewound { tab.click("Rewind") }
+      if progress == :aiming {
+        for button in ["Pause", "Tall"] { tab.click(button) }
+      }
+    }
+  }
+
+  expect (tab.count(css(".verdict")) == 1) == (progress == :over)
+}
+
+test "a patch does just what Play does if its own game is under way, and else opens at its start" {
+  set_time_limit(120s)
+  origin = each(Origin.all)
+  progress = each(Progress.all)
+  tab = open_muted("/#screens")
+  tab.set_frame_rate(4)
+  runs = "\"best_runs\":\{\"Fresh Install\":\"{levels[0].recorded}\"}"
+  tab.store(:local, "hit-the-corner", "\{{runs},\"courses\":[\"{course_a}\",\"{course_b}\"]}")
+  for patch in ["Fresh Install", "Note to Self", "A", "B"] {
+    press_patch(tab, patch)
+    tab.click("Restart")
+    at_start = game_shown(tab)
+    expect tab.texts(css("h1")) == [patch]
+    set_up(tab, origin, progress)
+    for link in ["Screens", "Play"] { tab.click(link) }
+    by_play = game_shown(tab)
+    press_patch(tab, patch)
+    expect game_shown(tab)
+      == if progress.is_under_way and origin.patch == patch { by_play } else { at_start }
+  }
 }
