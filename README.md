@@ -33,6 +33,9 @@ Colemak has no key for Restart, and a Cyrillic layout has no P, R or M. The butt
 - **Screens** has twelve desktops, each opened by a corner on the one before. Par or better earns
   three stars, and up to twice par earns two. Your best run on each becomes a patch of a quilt. It's
   the one with the most stars, then the fewest bounces, and then the unassisted one.
+- **A patch** in Screens returns to its screen's or course's game if that's under way, just as Play
+  does, even if the game began from the course's link. Restart is the way to begin afresh. Any other
+  patch opens at its start, and so does that one before a game, once it's over, or during Show me.
 - **Show me** plays a course's recorded run, which earns nothing. Par is one and a half times that
   run's bounces, rounded down, plus two.
 - **Make** is an editor. Drag a piece or move it with the arrow keys, and resize a window by its
@@ -40,6 +43,9 @@ Colemak has no key for Restart, and a Cyrillic layout has no P, R or M. The butt
   link that holds both the desktop and your run. There's one draft, so **Edit a copy** asks before
   it replaces one that you haven't kept, or whose remembered run isn't kept under any name.
 - **Surprise me** makes up a desktop, and offers it once the solver's run has solved it.
+
+There's one game at a time. Show me, Solve it, Surprise me and opening a link, also by Back, begin a
+new one with no question. But the link of the course that's already open leaves its game as it is.
 
 The editor remembers one solving run, from the moment of a trial's corner:
 
@@ -227,6 +233,7 @@ they rest on Stet's experimental model of pages.
   in test/ tries a Colemak key in Chromium.
 - That the frame loop plays the ticks that are due, that presses aim only during a pause, and that
   later presses wait for the aim's notches.
+- Which patch returns to the game, for each kind of game in each state.
 - That a corner's run is saved, and what the buttons then offer and keep.
 - When the game under way is saved or dropped, writing it as JSON, which addresses come back to it,
   and that the badge stays still until you resume.

@@ -48,6 +48,11 @@ pub fn Course.is_same_as(self, other: Course) -> Bool {
   @desktop.is_same_as(other.desktop) and @solution.run == other.solution.run
 }
 
+// Whether the two would be one course under Screens.
+pub fn Course.is_copy_of(self, other: Course) -> Bool {
+  @desktop.name == other.desktop.name and @is_same_as(other)
+}
+
 // A recorded run is usually close to perfect, so par allows half as many bounces again, and two
 // more.
 pub fn Course.par(self) -> Int {

@@ -23,6 +23,14 @@ pub fn Stage.desktop(self) -> Desktop {
   }
 }
 
+pub fn Stage.has_same_patch_as(self, other: Stage) -> Bool {
+  match (self, other) {
+    (:level(a), :level(b)) => a.index == b.index
+    (:custom(a), :custom(b)) => a.is_copy_of(b)
+    else => false
+  }
+}
+
 pub fn Stage.label(self) -> Text {
   match self {
     :level(level) => "Screen {level.index + 1} of {levels.size}"

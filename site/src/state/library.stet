@@ -28,9 +28,7 @@ pub fn record(attempt: Attempt) {
   }
 }
 
-pub fn has(course: Course) -> Bool {
-  @courses.any(kept => kept.desktop.name == course.desktop.name and kept.is_same_as(course))
-}
+pub fn has(course: Course) -> Bool { @courses.any(kept => kept.is_copy_of(course)) }
 
 pub fn keep(course: Course) {
   // Under any other name, it couldn't be read back.

@@ -74,7 +74,16 @@ fn mark(fresh: Bookmark?) {
 
 pub fn open(to_play: Stage) {
   begin(Attempt(to_play))
-  mark(bookmark.of(to_play))
+  show()
+}
+
+// The patch of the game that's under way leads back to it.
+pub fn open_patch(patch: Stage) {
+  if @under_way is not none and @stage.has_same_patch_as(patch) { show() } else { open(patch) }
+}
+
+fn show() {
+  mark(bookmark.of(@stage))
   place.go(:play)
 }
 

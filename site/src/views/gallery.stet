@@ -57,7 +57,11 @@ view Kept(course: Course) {
   live name = course.desktop.name
 
   <li>
-    <button class="plain patch" aria-label="Play {@name}" on.click={play.open(:custom(course))}>
+    <button
+      class="plain patch"
+      aria-label="Play {@name}"
+      on.click={play.open_patch(:custom(course))}
+    >
       <Thumbnail desktop={course.desktop}/>
     </button>
     <h2>{@name}</h2>
@@ -130,7 +134,7 @@ view Patch(index: Int) {
       class="plain patch"
       aria-label="Play {@course.desktop.name}"
       disabled={not @is_unlocked}
-      on.click={if @unlocked is some(level) { play.open(:level(level)) }}
+      on.click={if @unlocked is some(level) { play.open_patch(:level(level)) }}
     >
       if library.bests[index] is some(best) {
         <Cloth game={best.course.solution} number={index + 1} aria-hidden="true"/>
