@@ -156,7 +156,6 @@ table Progress | is_under_way: Bool {
 }
 
 fn set_up(tab: BrowserTab, origin: Origin, progress: Progress) {
-  press_patch(tab, "Note to Self")
   match origin {
     :screen => press_patch(tab, "Fresh Install")
     :kept => press_patch(tab, "A")
@@ -196,16 +195,20 @@ test "a patch does just what Play does if its own game is under way, and else op
   tab.set_frame_rate(4)
   runs = "\"best_runs\":\{\"Fresh Install\":\"{levels[0].recorded}\"}"
   tab.store(:local, "hit-the-corner", "\{{runs},\"courses\":[\"{course_a}\",\"{course_b}\"]}")
-  for patch in ["Fresh Install", "Note to Self", "A", "B"] {
-    press_patch(tab, patch)
-    tab.click("Restart")
-    at_start = game_shown(tab)
-    expect tab.texts(css("h1")) == [patch]
+
+  // Its own patch is last, so that no game is left under way for the next to be set up on.
+  patches: List<Str> = ["Fresh Install", "Note to Self", "A", "B"]
+  for patch in patches.sorted_by(it => it == origin.patch) {
     set_up(tab, origin, progress)
-    for link in ["Screens", "Play"] { tab.click(link) }
-    by_play = game_shown(tab)
-    press_patch(tab, patch)
-    expect game_shown(tab)
-      == if progress.is_under_way and origin.patch == patch { by_play } else { at_start }
+    if progress.is_under_way and patch == origin.patch {
+      for link in ["Screens", "Play"] { tab.click(link) }
+      by_play = game_shown(tab)
+      press_patch(tab, patch)
+      expect game_shown(tab) == by_play
+    } else {
+      press_patch(tab, patch)
+      expect tab.texts(css("h1, #bounces, .monitor > p, #go")) == [patch, "0", "Start"]
+      expect tab.has_text(css(".eyebrow"), if patch is "A" | "B" { "Custom" } else { "Screen" })
+    }
   }
 }
