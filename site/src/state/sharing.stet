@@ -6,12 +6,19 @@ import ../rules/course { Course }
 import ../rules/course_text
 import ./play
 
+fn page_address() -> Text { window.location.href.cut('#').0 }
+
 pub action copy_link(course: Course) {
   skip if running
 
-  (page, _) = window.location.href.cut('#')
+  // Copying a link goes nowhere, saves nothing, and doesn't begin, rewind or resume a game.
+  claim never uses Nav except [page_address]
+  claim never uses Storage
+  claim never uses play.stand_still
+  claim never uses play.resume
+
   code = course_text.write(course)
-  if await Clipboard.write("{page}#course-{code}") {
+  if await Clipboard.write("{page_address()}#course-{code}") {
     toasts.show("Link copied.", kind: :success)
   } else {
     router.push("#course-{code}")
