@@ -8,7 +8,7 @@ It's a page of HTML and SVG with no server, written in Stet. Stet's pages are ex
 one has been tried only in Chromium.
 
     stet run --watch    # serves it at http://127.0.0.1:8080
-    stet test           # runs the tests, and with --scripts the one in test/ too
+    stet test           # runs the tests, and with --scripts those in test/ too
     stet prove          # proves the claims
     stet release        # writes the site to site/dist, which works from any folder of a host
 
@@ -42,6 +42,8 @@ Colemak has no key for Restart, and a Cyrillic layout has no P, R or M. The butt
   handle or with Shift and the arrows. Once you've solved your desktop, you can keep it and copy a
   link that holds both the desktop and your run. There's one draft, so **Edit a copy** asks before
   it replaces one that you haven't kept, or whose remembered run isn't kept under any name.
+- **Copy link** changes neither the game, the page nor the address. If the browser refuses the
+  clipboard, the page says so, and shows the whole link to select and copy until you dismiss it.
 - **Surprise me** makes up a desktop, and offers it once the solver's run has solved it.
 
 There's one game at a time. Show me, Solve it, Surprise me and opening a link, also by Back, begin a
@@ -128,10 +130,10 @@ Changing any of the first three can stop saved runs and shared links from solvin
 
 These rules hold for every desktop and every run of moves, both in play and in a replay.
 
-Apart from "Keys and the draft", the proofs cover the rules and not the page around them. What the
-page draws, what it hands to the rules, and what it saves and when, are only tested. And someone who
-edits the browser's storage can put a solving run there, or change a game's moves or its mark of
-being assisted.
+Apart from "Keys, links and the draft", the proofs cover the rules and not the page around them.
+What the page draws, what it hands to the rules, and what it saves and when, are only tested. And
+someone who edits the browser's storage can put a solving run there, or change a game's moves or its
+mark of being assisted.
 
 **The badge** (flight.stet, laws.stet, game.stet)
 
@@ -212,12 +214,14 @@ step.
   A pause, a Rewind or a new game drops any taps that are still waiting, which isn't proved.
 - A corner glows exactly when the badge fits there in some shape once the pop-ups are gone.
 
-**Keys and the draft** (app.stet, commands.stet, drafting.stet). These are about the page itself, so
-they rest on Stet's experimental model of pages.
+**Keys, links and the draft** (app.stet, commands.stet, sharing.stet, drafting.stet). These are about
+the page itself, so they rest on Stet's experimental model of pages.
 
 - No key or click plays a new tick. Only the frame loop does.
 - A key that stretches the badge never runs a shortcut as well. Of the shortcuts, only Undo and Redo
   repeat while they're held.
+- Copying a link never changes the address or what's saved, and never begins, rewinds or resumes a
+  game, whatever the browser answers.
 - Edit a copy asks first, unless its check finds that nothing would be lost. That check never passes
   a draft that's solved by a remembered run which isn't kept. That it also stops for any other
   unkept draft, and is given the right draft and run, is only tested.
@@ -234,6 +238,7 @@ they rest on Stet's experimental model of pages.
 - That the frame loop plays the ticks that are due, that presses aim only during a pause, and that
   later presses wait for the aim's notches.
 - Which patch returns to the game, for each kind of game in each state.
+- The link that's shown when the clipboard is refused, by a script in test/.
 - That a corner's run is saved, and what the buttons then offer and keep.
 - When the game under way is saved or dropped, writing it as JSON, which addresses come back to it,
   and that the badge stays still until you resume.
@@ -241,8 +246,7 @@ they rest on Stet's experimental model of pages.
   the total of stars.
 - The editor and its Undo, the solver, random desktops, near misses, and the threads' colors.
 
-The sound is run by a test, but nothing checks what it sounds like, how the animations look, or what
-Copy link does when the browser refuses the clipboard.
+The sound is run by a test, but nothing checks what it sounds like, or how the animations look.
 
 ## The code
 

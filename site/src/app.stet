@@ -15,6 +15,7 @@ import ./views/gallery { Gallery }
 import ./views/help { Help }
 import ./views/menu_bar { MenuBar }
 import ./views/playing { Playing }
+import ./views/uncopied_link { UncopiedLink }
 import ./views/welcome { Welcome }
 
 const config = site.Config { base: "./" }
@@ -50,6 +51,9 @@ view Page() {
       :make => <Editor/>
     }
     if commands.is_help_open { <Help on.close={commands.close_help()}/> }
+    if sharing.uncopied_link is some(link) {
+      <UncopiedLink link={link} on.close={sharing.dismiss_link()}/>
+    }
     <dialog.ConfirmDialog/>
     <toasts.ToastList/>
     <tooltips.Tooltips/>

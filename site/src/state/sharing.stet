@@ -6,6 +6,8 @@ import ../rules/course { Course }
 import ../rules/course_text
 import ./play
 
+pub var uncopied_link: Text? = none
+
 fn page_address() -> Text { window.location.href.cut('#').0 }
 
 pub action copy_link(course: Course) {
@@ -17,14 +19,15 @@ pub action copy_link(course: Course) {
   claim never uses play.stand_still
   claim never uses play.resume
 
-  code = course_text.write(course)
-  if await Clipboard.write("{page_address()}#course-{code}") {
+  link = "{page_address()}#course-{course_text.write(course)}"
+  if await Clipboard.write(link) {
     toasts.show("Link copied.", kind: :success)
   } else {
-    router.push("#course-{code}")
-    toasts.show("This browser wouldn't copy the link, so it's in the address bar.")
+    @uncopied_link = link
   }
 }
+
+pub fn dismiss_link() { @uncopied_link = none }
 
 pub fn follow_link(code: Str) {
   if course_text.read(code) is some(course) {
