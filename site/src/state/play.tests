@@ -116,3 +116,20 @@ test "a bookmark that can't be played is passed over" {
   tab.reload()
   expect heading(tab) == "Screen 1 of 12 Fresh Install"
 }
+
+test "if the browser runs out of room, a reload never goes back to a desktop that was left" {
+  tab = open_muted("/#screens")
+  tab.store(:local, "hit-the-corner", `{"courses":["42.up_left-18-16-4.music-40-10-60-30.w10"]}`)
+  earlier = each(Way.trial, :kept)
+  for way in Way.all {
+    if way == earlier { continue }
+    open_by(tab, earlier)
+    left = heading(tab)
+    tab.set_storage_full(true)
+    open_by(tab, way)
+    tab.click("Play")
+    tab.reload()
+    expect heading(tab) != left
+    tab.set_storage_full(false)
+  }
+}
