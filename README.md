@@ -98,6 +98,8 @@ weave and time left, and goes on as any paused game does.
 
 - The aim is dropped, and there's nothing to go forward to. An assisted game is still assisted, even
   if it was rewound to its very start, and a reload doesn't make a game assisted.
+- It's the game that was on the screen, however you got there. That includes a page that Back or
+  Forward brought back, whatever was played in that tab meanwhile.
 - Opening a different link begins at that link's start.
 - No game comes back before it's started, after Restart, once it's over, or during Show me. A reload
   of any other page, such as Screens or Make, drops the game.
@@ -105,8 +107,8 @@ weave and time left, and goes on as any paused game does.
   or if the saved runs don't open its screen. No error is shown.
 
 When no game comes back, the playing page has that tab's trial, random desktop or kept course,
-waiting at its start. A link comes back for as long as it's in the address. After any other reload,
-play goes on from the first unsolved screen.
+waiting at its start, if the browser could save it. A link comes back for as long as it's in the
+address. After any other reload, play goes on from the first unsolved screen.
 
 ## Where the brief was open
 
@@ -241,7 +243,7 @@ the page itself, so they rest on Stet's experimental model of pages.
 - The link that's shown when the clipboard is refused, by a script in test/.
 - That a corner's run is saved, and what the buttons then offer and keep.
 - When the game under way is saved or dropped, writing it as JSON, which addresses come back to it,
-  and that the badge stays still until you resume.
+  and that the badge stays still until you resume. A script in test/ reloads after Back and Forward.
 - That each of the twelve recorded runs solves its screen, that the time allowed is ten minutes, and
   the total of stars.
 - The editor and its Undo, the solver, random desktops, near misses, and the threads' colors.

@@ -20,8 +20,8 @@ import ./tab_game
 pub type Phase = ready | running | paused | over
 
 // Each tab has its own, since each has its own game.
-live saved =
-  storage.slot<Bookmark?>("hit-the-corner-playing", none, area: :session, shows_notice: false)
+const bookmark_key = "hit-the-corner-playing"
+live saved = storage.slot<Bookmark?>(bookmark_key, none, area: :session, shows_notice: false)
 
 var reloaded = tab_game.load()
 
@@ -63,13 +63,30 @@ fn reloaded_stage() -> Stage? {
   (try @saved.value).stage()
 }
 
-// A bookmark that the page didn't come back to is out of date.
-task drop_old_bookmark {
-  if @stage is :level(_) { mark(none) }
+// This page's own bookmark, whatever the slot has been given since. One that the page didn't come
+// back to is out of date.
+var marked: Bookmark? = if @attempt.stage is :level(_) { none } else { @saved.value }
+
+task save_bookmark {
+  restart on @marked
+
+  write_bookmark()
 }
 
-fn mark(fresh: Bookmark?) {
-  if @saved.value != fresh { @saved.set(fresh) }
+// If there's no room, the last one has to go too, or a reload would go back to its desktop.
+fn write_bookmark() {
+  @saved.set(@marked)
+  if @saved.has_failed { _ = Storage.set(:session, bookmark_key, none) }
+}
+
+// Back and Forward can bring this page back as it was left, after another copy of it has been
+// loaded in this tab and has saved over both the game and the bookmark.
+task save_on_return {
+  loop {
+    await Window.wait_for(["pageshow"])
+    tab_game.save(@under_way)
+    write_bookmark()
+  }
 }
 
 pub fn open(to_play: Stage) {
@@ -83,7 +100,7 @@ pub fn open_patch(patch: Stage) {
 }
 
 fn show() {
-  mark(bookmark.of(@stage))
+  @marked = bookmark.of(@stage)
   place.go(:play)
 }
 
@@ -91,7 +108,7 @@ fn show() {
 pub fn open_linked(linked: Course) {
   if @stage == :custom(linked) { return }
   begin(Attempt(:custom(linked)))
-  mark(none)
+  @marked = none
 }
 
 // Each attempt gets a frame of its own, so that the page keeps drawing.
