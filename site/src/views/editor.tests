@@ -1,5 +1,5 @@
 import test_tabs { BrowserTab, css, wait }
-import ../helpers { badge_center, number_in, open_muted }
+import ../helpers { badge_center, keep_slope, number_in, open_muted }
 
 with test_tabs
 
@@ -290,4 +290,23 @@ test "Edit a copy asks first only if the draft would be lost, and Cancel leaves 
   expect tab.is_visible("Replace your draft?")
   tab.click("Cancel")
   expect saved_draft(tab) == turned and tab.address() == "/#screens"
+}
+
+test "Undo brings back a replaced draft after 1,200 steps, and the question says what ends that" {
+  set_time_limit(180s)
+  tab = keep_slope()
+  tab.click("Make")
+  carry_out(tab, :add)
+  replaced = saved_draft(tab)
+  for button in ["Screens", "Edit a copy of My Desktop"] { tab.click(button) }
+  question = tab.texts(css("dialog")).join("")
+  tab.click("Replace")
+  tab.focus("The badge")
+  for _ in 0..600 {
+    for key in ["left", "right"] { tab.press(key) }
+  }
+
+  for _ in 0..1201 { tab.press("ctrl+z") }
+  expect saved_draft(tab) == replaced and tab.texts(css(".window")) == ["Notes", "Paint", "Music"]
+  expect question.contains("until you close or reload this page, or edit in another tab.")
 }
