@@ -41,7 +41,9 @@ Colemak has no key for Restart, and a Cyrillic layout has no P, R or M. The butt
 - **Make** is an editor. Drag a piece or move it with the arrow keys, and resize a window by its
   handle or with Shift and the arrows. Once you've solved your desktop, you can keep it and copy a
   link that holds both the desktop and your run. There's one draft, so **Edit a copy** asks before
-  it replaces one that you haven't kept, or whose remembered run isn't kept under any name.
+  it replaces one that you haven't kept, or whose remembered run isn't kept under any name. Undo
+  reaches the replaced draft however many steps came after, until you close or reload the page, or
+  edit in another tab, whose work Undo mustn't erase.
 - **Copy link** changes neither the game, the page nor the address. If the browser refuses the
   clipboard, the page says so, and shows the whole link to select and copy until you dismiss it.
 - **Surprise me** makes up a desktop, and offers it once the solver's run has solved it.
@@ -262,6 +264,6 @@ The sound is run by a test, but nothing checks what it sounds like, or how the a
 It uses Stet's look, icons, dialog, toasts, menus, tooltips, shortcuts and undo. It leaves out tabs,
 since its three sections are links that Back should follow. It also leaves out extra/sortable and
 extra/gestures, which reorder lists and pan canvases, since the editor places things on a fixed
-grid. Rewind doesn't use undo, which would keep a whole copy of the game for each bounce, and forget
-the oldest. It replays the run instead. The game under way isn't kept in a storage slot, which
-couldn't remove an older save when there's no room for the latest.
+grid. Rewind doesn't use undo, which would keep a whole copy of the game for each bounce. It replays
+the run instead. The game under way isn't kept in a storage slot, which couldn't remove an older
+save when there's no room for the latest.

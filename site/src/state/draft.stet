@@ -25,7 +25,9 @@ pub fn course_after(corner: Course) -> Course? {
 data Version { desktop: Desktop, draft_number: Int }
 
 var draft_number = 0
-var history = undo.History<Version>.new()
+
+// No step is forgotten, since the oldest may be the only copy of a draft that was replaced.
+var history = undo.History<Version>.new(max_steps: Size.max_items())
 live version = Version { desktop: @desktop, draft_number: @draft_number }
 pub live can_undo = @history.can_undo()
 pub live can_redo = @history.can_redo()

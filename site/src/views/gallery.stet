@@ -103,7 +103,7 @@ action edit_copy(course: Course) {
   if not drafting.is_spare(draft.desktop, library.remembered, library.courses) {
     is_agreed = await dialog.confirm(
       "Replace your draft?",
-      detail: "The desktop in the editor, or your run on it, hasn't been kept. Undo can bring the draft back, but only until you close or reload this page.",
+      detail: "The desktop in the editor, or your run on it, hasn't been kept. Undo can bring the draft back, but only until you close or reload this page, or edit in another tab.",
       accept: "Replace",
       is_destructive: true,
     )
