@@ -310,3 +310,35 @@ test "Undo brings back a replaced draft after 1,200 steps, and the question says
   expect saved_draft(tab) == replaced and tab.texts(css(".window")) == ["Notes", "Paint", "Music"]
   expect question.contains("until you close or reload this page, or edit in another tab.")
 }
+
+test "closing or undoing a window in the middle of its drag ends the drag, and the arrows do nothing" {
+  tab = open_muted("/#make")
+  pull(tab, (50.0, 30.0), (53.0, 32.0))
+  tab.press("delete")
+  expect tab.texts(css(".window")) == ["Notes"]
+  tab.press("right")
+  tab.pointer_up()
+  expect number_in(tab, ".app-notes", "x") == 0.0 and badge_center(tab) == (16.0, 36.0)
+  tab.click("Undo")
+  expect paint_frame(tab) == [42.0, 22.0, 26.0, 18.0] and tab.is_disabled("Undo")
+
+  before = saved_draft(tab)
+  carry_out(tab, :add)
+  pull(tab, (36.0, 12.0), (39.0, 14.0))
+  tab.press("ctrl+z")
+  expect tab.texts(css(".window")) == ["Notes", "Paint"]
+  tab.press("right")
+  tab.pointer_up()
+  expect saved_draft(tab) == before
+}
+
+test "once the selected window is closed, the arrows move nothing until Tab selects a piece" {
+  tab = open_muted("/#make")
+  tab.click("Notes, window 1")
+  tab.press("delete")
+  tab.press("right")
+  expect paint_frame(tab)[..2] == [42.0, 22.0]
+  tab.press("tab")
+  tab.press("right")
+  expect paint_frame(tab)[..2] == [43.0, 22.0]
+}
