@@ -51,6 +51,11 @@ Colemak has no key for Restart, and a Cyrillic layout has no P, R or M. The butt
 There's one game at a time. Show me, Solve it, Surprise me and opening a link, also by Back, begin a
 new one with no question. But the link of the course that's already open leaves its game as it is.
 
+In the editor, the arrows move only the selected piece. It stays selected through Undo and Redo for
+as long as it's there, but another tab's edit leaves no window selected. Once the selected window
+has gone, the arrows move nothing until you select a piece, by pointer or by Tab. Any change to the
+draft during a drag ends the drag at once, and the board shows the draft as it now is.
+
 The editor remembers one solving run, from the moment of a trial's corner:
 
 - Another trial's corner replaces it if it's on a different desktop, or has fewer bounces. Desktops
@@ -218,8 +223,8 @@ step.
   A pause, a Rewind or a new game drops any taps that are still waiting, which isn't proved.
 - A corner glows exactly when the badge fits there in some shape once the pop-ups are gone.
 
-**Keys, links and the draft** (app.stet, commands.stet, sharing.stet, drafting.stet). These are about
-the page itself, so they rest on Stet's experimental model of pages.
+**Keys, links and the draft** (app.stet, commands.stet, sharing.stet, drafting.stet). These are
+about the page itself, so they rest on Stet's experimental model of pages.
 
 - No key or click plays a new tick. Only the frame loop does.
 - A key that stretches the badge never runs a shortcut as well. Of the shortcuts, only Undo and Redo
@@ -229,6 +234,9 @@ the page itself, so they rest on Stet's experimental model of pages.
 - Edit a copy asks first, unless its check finds that nothing would be lost. That check never passes
   a draft that's solved by a remembered run which isn't kept. That it also stops for any other
   unkept draft, and is given the right draft and run, is only tested.
+- When the draft's windows change, the selection goes to the window with the same id, or to none if
+  that has gone. That each window keeps its own id, and that the arrows go by the selection, is only
+  tested.
 
 ### Only tested
 
@@ -248,7 +256,9 @@ the page itself, so they rest on Stet's experimental model of pages.
   and that the badge stays still until you resume. A script in test/ reloads after Back and Forward.
 - That each of the twelve recorded runs solves its screen, that the time allowed is ten minutes, and
   the total of stars.
-- The editor and its Undo, the solver, random desktops, near misses, and the threads' colors.
+- The editor and its Undo. Drags and arrows are compared with what the player chose, through random
+  edits, Undo, Redo and another tab's changes.
+- The solver, random desktops, near misses, and the threads' colors.
 
 The sound is run by a test, but nothing checks what it sounds like, or how the animations look.
 

@@ -39,6 +39,21 @@ pub fn is_spare(draft: Desktop, remembered: Course?, kept: [Course]) -> Bool {
   draft == first_draft() or kept.any(course => course.desktop == draft)
 }
 
+// Where a piece is, once the windows' ids have gone from `before` to `after`.
+pub fn follow(piece: Piece, before: [Int], after: [Int]) -> Piece? {
+  require piece is not :window(index) or 0 <= index < before.size
+
+  // A selection never passes to another piece, and is lost only with its window.
+  claim match (piece, result) {
+    (:badge, now) => now == :badge
+    (:window(was), some(:window(now))) => after.get(now) == before[was]
+    (:window(was), now) => now is none and not after.has(before[was])
+  }
+
+  :window(was) = piece else return :badge
+  :window(try after.find(before[was]))
+}
+
 // The piece stops at the screen's edge.
 pub fn move(edit draft: Desktop, piece: Piece, dx: Int, dy: Int) {
   match piece {

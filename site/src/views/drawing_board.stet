@@ -15,7 +15,7 @@ data Drag {
   pointer: Int,
   from_x: F64,
   from_y: F64,
-  before: Desktop,
+  revision: Int,
   offset: Point = Point { x: 0, y: 0 },
 }
 
@@ -26,31 +26,33 @@ fn apply(edit desktop: Desktop, grip: Grip, offset: Point) {
   }
 }
 
-fn Drag.outcome(self) -> Desktop {
-  var desktop = @before
+fn Drag.outcome(self, take desktop: Desktop) -> Desktop {
   apply(edit desktop, @grip, @offset)
   desktop
 }
 
 pub view DrawingBoard() {
-  var drag: Drag? = none
-  live shown = @drag?.outcome() else draft.desktop
+  var grabbed: Drag? = none
+
+  // A drag ends as soon as a key, or another tab, changes the draft.
+  live drag = if @grabbed?.revision == draft.revision { @grabbed } else { none }
+  live shown = @drag?.outcome(draft.desktop) else draft.desktop
 
   fn grab(grip: Grip, event: PointerEvent) {
     if event.button != 0 or @drag is not none { return }
-    @drag = Drag {
+    @grabbed = Drag {
       grip,
       pointer: event.id,
       from_x: event.client_x,
       from_y: event.client_y,
-      before: draft.desktop,
+      revision: draft.revision,
     }
 
     if grip is :body(piece) { draft.select(piece) }
   }
 
   fn follow(event: PointerEvent) {
-    if edit @drag is some(drag) and drag.pointer == event.id {
+    if edit @grabbed is some(drag) and drag.pointer == event.id {
       drag.offset = Point {
         x: to_steps(event.client_x - drag.from_x, event.width),
         y: to_steps(event.client_y - drag.from_y, event.width),
@@ -61,10 +63,8 @@ pub view DrawingBoard() {
   fn let_go(event: PointerEvent) {
     finished = @drag else return
     if finished.pointer != event.id { return }
-    @drag = none
-
-    // A key, or another tab, may have changed the draft in the meantime.
-    if finished.before == draft.desktop { draft.change(it => it = finished.outcome()) }
+    @grabbed = none
+    draft.change(it => apply(edit it, finished.grip, finished.offset))
   }
 
   <Screen
@@ -73,8 +73,9 @@ pub view DrawingBoard() {
     on.pointerdown={if event.target_is_self { draft.select(none) }}
     on.pointermove={follow(event)}
     on.pointerup={let_go(event)}
-    on.pointercancel={@drag = none}
-    on.keydown.escape={@drag = none}
+    on.pointercancel={@grabbed = none}
+    on.keydown.escape={@grabbed = none}
+    on.keydown={nudge(event)}
     style.touch-action="none"
   >
     <g class="picture">
@@ -82,7 +83,8 @@ pub view DrawingBoard() {
       if Flight.start(@shown) is some(flight) { <Guide flight={flight}/> }
       <Logo badge={@shown.start} dye={:cyan}/>
     </g>
-    for i, window in @shown.windows key i {
+    // The focus stays with its window, and passes to the screen when that's closed.
+    for i, window in @shown.windows key draft.window_ids[i] {
       <Outline
         piece={:window(i)}
         rect={window.frame}
@@ -106,7 +108,6 @@ pub view DrawingBoard() {
         tabindex="-1"
         role="button"
         aria-label="Resize window {index + 1}"
-        on.keydown={nudge(:window(index), event)}
         on.pointerdown={grab(:handle(index), event)}
         on.pointermove={}
       />
@@ -131,14 +132,14 @@ view Outline(piece: Piece, rect: Rect, label: Str, ...rect) {
     role="button"
     aria-label={label}
     on.focus={draft.select(piece)}
-    on.keydown={nudge(piece, event)}
     on.pointermove={}
     ...
   />
 }
 
-fn nudge(piece: Piece, event: KeyEvent) {
+fn nudge(event: KeyEvent) {
   if event.ctrl or event.alt or event.meta { return }
+  piece = draft.selected else return
   step = if piece == :badge { drafting.badge_spacing } else { 1 }
   offset = match event.key {
     "ArrowLeft" => Point { x: -step, y: 0 }
@@ -150,6 +151,5 @@ fn nudge(piece: Piece, event: KeyEvent) {
 
   event.prevent_default()
   grip: Grip = if event.shift and piece is :window(index) { :handle(index) } else { :body(piece) }
-  draft.select(piece)
   draft.change(it => apply(edit it, grip, offset))
 }

@@ -121,3 +121,13 @@ test "whatever changes the draft ends a drag, and an arrow moves just the piece 
     expect is_dragging or is_drawn(tab, after)
   }
 }
+
+test "Add window selects nothing if another tab has just filled the desktop" {
+  tab = open_muted("/#make")
+  tab.click("Add window")
+  var full = drafting.first_draft()
+  for _ in 0..14 { drafting.add(edit full, :files) }
+  tab.store(:local, draft_key, json.encode(full))
+  tab.click(css("[role=menuitem]", text: "Music"))
+  expect saved_draft(tab) == full and tab.is_disabled("Close window")
+}
