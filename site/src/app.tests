@@ -1,6 +1,8 @@
 // Playing a screen with the keyboard.
 import test_tabs { css, open_tab, wait }
-import ./helpers { open_muted, badge_center, badge_size, win_first_screen }
+import ./helpers {
+  badge_center, badge_size, bounces, gauge, heading, open_muted, threads, win_first_screen,
+}
 
 with test_tabs
 
@@ -57,11 +59,11 @@ test "Pause stops the badge, and Restart puts it back" {
   tab.click("Pause")
   paused_at = badge_center(tab)
   wait(1s)
-  expect badge_center(tab) == paused_at and tab.texts(css("#bounces")) == ["1"]
+  expect badge_center(tab) == paused_at and bounces(tab) == "1"
   tab.click("Restart")
   wait(1s)
   expect badge_center(tab) == (70.0, 34.0) and badge_size(tab) == (12.0, 12.0)
-  expect tab.texts(css("#bounces")) == ["0"]
+  expect bounces(tab) == "0"
 }
 
 test "leaving the window pauses the game and lets go of the keys" {
@@ -79,11 +81,7 @@ test "the whole path stays on the screen, a thread for each leg" {
   tab = open_muted("/#play")
   tab.key_down("right")
   wait(8s)
-  legs = ["M46 58L70 34", "M10 22L46 58", "M10 22L30 2", "M30 2L86 58"]
-  expect tab.count(css(".backdrop .under .yarn")) == 4
-  for i, leg in legs {
-    expect tab.attribute(css(".backdrop .under > :nth-child({i + 1}) .yarn"), "d") == leg
-  }
+  expect threads(tab) == ["M46 58L70 34", "M10 22L46 58", "M10 22L30 2", "M30 2L86 58"]
 }
 
 test "the guide shows the next three walls, and turns gold when the last is a corner" {
@@ -102,7 +100,7 @@ test "a click on a pad is one notch, and so is Enter" {
   tab.click("Wide")
   wait(500ms)
   expect badge_size(tab) == (14.0, 10.0)
-  expect tab.name_of(css(".gauge")) == "Shape 6 of 9, from tall to wide"
+  expect gauge(tab) == "Shape 6 of 9, from tall to wide"
   tab.press_in("Wide", "enter")
   wait(500ms)
   expect badge_size(tab) == (16.0, 8.0)
@@ -134,7 +132,7 @@ test "a corner is scored, and opens the next screen" {
   expect tab.texts(css(".verdict")) == ["Perfect corner! Bottom right, after 3 bounces."]
   expect tab.name_of(css(".verdict .stars")) == "3 of 3 stars"
   tab.press("space")
-  expect tab.texts(css("hgroup")) == ["Screen 2 of 12 Note to Self"]
+  expect heading(tab) == "Screen 2 of 12 Note to Self"
   expect tab.texts(css(".score dd")) == ["0", "9"] and tab.count(css(".yarn")) == 0
 }
 

@@ -7,25 +7,80 @@ pub fn number_in(tab: BrowserTab, selector: Str, attribute: Str) -> F64 {
   text.to_float() else panic("{text} isn't a number")
 }
 
-// The badge's width and height, as it's drawn.
+// Something's left, top, width and height, as it's drawn.
+pub fn frame_of(tab: BrowserTab, selector: Str) -> (F64, F64, F64, F64) {
+  (
+    number_in(tab, selector, "x"),
+    number_in(tab, selector, "y"),
+    number_in(tab, selector, "width"),
+    number_in(tab, selector, "height"),
+  )
+}
+
 pub fn badge_size(tab: BrowserTab) -> (F64, F64) {
   (number_in(tab, ".glass .logo", "width"), number_in(tab, ".glass .logo", "height"))
 }
 
 pub fn badge_center(tab: BrowserTab) -> (F64, F64) {
-  (width, height) = badge_size(tab)
-  (
-    number_in(tab, ".glass .logo", "x") + width / 2.0,
-    number_in(tab, ".glass .logo", "y") + height / 2.0,
-  )
+  (x, y, width, height) = frame_of(tab, ".glass .logo")
+  (x + width / 2.0, y + height / 2.0)
 }
 
-// The playing page's heading, score, marks, badge and aim, and how many of its buttons are off.
-pub fn game_shown(tab: BrowserTab) -> Text {
-  (x, y) = badge_center(tab)
-  "{tab.texts(css(".marquee, .monitor > p")).join(", ")}, at {x},{y}, "
-    + "{tab.attribute(css(".gauge"), "aria-label") else ""}, {tab.count(css("button:disabled"))} off"
+pub fn heading(tab: BrowserTab) -> Text { tab.texts(css("hgroup")).join("") }
+pub fn bounces(tab: BrowserTab) -> Text { tab.texts(css("#bounces")).join("") }
+pub fn gauge(tab: BrowserTab) -> Text { tab.name_of(css(".gauge")) }
+
+// The line of each thread, in the playing screen's weave or in a cloth's.
+pub fn threads(tab: BrowserTab, weave: Str = ".backdrop") -> List<Text> {
+  List.filled_by(tab.count(css("{weave} .under .yarn")), i => {
+    tab.attribute(css("{weave} .under > :nth-child({i + 1}) .yarn"), "d") else panic("it's a line")
+  })
 }
+
+// The center and the size of each of the guide's outlines, as in "4,8 8x16".
+pub fn outlines(tab: BrowserTab) -> List<Text> {
+  List.filled_by(tab.count(css(".guide rect")), i => {
+    (x, y, width, height) = frame_of(tab, ".guide rect:nth-of-type({i + 1})")
+    "{x + width / 2.0},{y + height / 2.0} {width}x{height}"
+  })
+}
+
+// All that the playing page shows of a game, for comparing it at two times.
+pub data GameShown {
+  // The heading, the score, and any label such as "Paused" or "Assisted".
+  words: List<Text>,
+  bounces: Text,
+  center: (F64, F64),
+  // The frame of each window, and then the badge's.
+  frames: List<(F64, F64, F64, F64)>,
+  threads: List<Text>,
+  dotted_line: Text?,
+  gauge: Text,
+  buttons_off: Int,
+}
+
+pub fn game_shown(tab: BrowserTab) -> GameShown {
+  GameShown {
+    words: tab.texts(css(".marquee, .monitor > p")),
+    bounces: bounces(tab),
+    center: badge_center(tab),
+    frames: List.filled_by(
+      tab.count(css(".screen > svg")),
+      i => frame_of(tab, ".screen > svg:nth-of-type({i + 1})"),
+    ),
+    threads: threads(tab),
+    dotted_line: if tab.count(css(".dots")) > 0 {
+      tab.attribute(css(".dots"), "points")
+    } else {
+      none
+    },
+    gauge: gauge(tab),
+    buttons_off: tab.count(css("button:disabled")),
+  }
+}
+
+// Just where the badge is, and the count of bounces.
+pub fn GameShown.moment(self) -> (F64, F64, Text) { (@center.0, @center.1, @bounces) }
 
 // Holding the right arrow solves the first screen, in three bounces.
 pub fn win_first_screen(tab: BrowserTab) {

@@ -1,6 +1,6 @@
 // What a reload comes back to.
 import test_tabs { BrowserTab, becomes_true, css, wait }
-import ../helpers { badge_center, make_slope, move_badge, number_in, open_muted }
+import ../helpers { badge_center, bounces, game_shown, heading, make_slope, move_badge, open_muted }
 
 with test_tabs
 
@@ -10,7 +10,7 @@ test "a reload after Restart in a trial comes back to that trial, waiting at its
   tab.press("up")
   tab.press("up")
   wait(1s)
-  expect tab.texts(css("#bounces")) != ["0"]
+  expect bounces(tab) != "0"
   tab.click("Restart")
   tab.reload()
   wait(1s)
@@ -34,18 +34,6 @@ fn open_by(tab: BrowserTab, way: Way) {
   }
 }
 
-// The heading with its score, and where the badge and each window are.
-fn picture(tab: BrowserTab) -> (Text, List<F64>) {
-  var places = List<F64>()
-  for n in 1..=tab.count(css(".screen > svg")) {
-    for name in ["x", "y", "width", "height"] {
-      places.push(number_in(tab, ".screen > svg:nth-of-type({n})", name))
-    }
-  }
-
-  (tab.texts(css(".marquee")).join(""), places)
-}
-
 test "however a desktop was opened, and whatever was played before, a reload comes back to it" {
   set_time_limit(120s)
   tab = open_muted("/#screens")
@@ -54,25 +42,23 @@ test "however a desktop was opened, and whatever was played before, a reload com
   for way in Way.all {
     open_by(tab, earlier)
     open_by(tab, way)
-    at_start = picture(tab)
+    at_start = game_shown(tab)
     tab.reload()
-    expect picture(tab) == at_start
+    expect game_shown(tab) == at_start
     tab.click("Start")
     wait(200ms)
     tab.click("Pause")
-    left = picture(tab)
+    left = game_shown(tab)
     tab.reload()
-    expect picture(tab) == left and left != at_start
+    expect game_shown(tab) == left and left.frames != at_start.frames
     tab.click("Restart")
     tab.reload()
-    expect picture(tab) == at_start
+    expect game_shown(tab) == at_start
   }
 
   tab.click("Screens")
   expect tab.texts(css(".shelf h2")) == ["B"]
 }
-
-fn heading(tab: BrowserTab) -> Text { tab.texts(css("hgroup")).join("") }
 
 test "each tab comes back to its own trial, though the draft has changed since" {
   tab = make_slope()

@@ -2,29 +2,11 @@
 import test_tabs { BrowserTab, becomes_true, css, role, wait }
 import ../rules/catalog { levels }
 import ../helpers {
-  badge_center, badge_size, make_slope, number_in, open_muted, play_until, win_first_screen,
+  badge_center, badge_size, bounces, game_shown, heading, make_slope, open_muted, outlines,
+  play_until, threads, win_first_screen,
 }
 
 with test_tabs
-
-fn heading(tab: BrowserTab) -> Text { tab.texts(css("hgroup")).join("") }
-fn bounces(tab: BrowserTab) -> Text { tab.texts(css("#bounces")).join("") }
-
-fn threads(tab: BrowserTab, weave: Str = ".backdrop") -> List<Text?> {
-  List.filled_by(
-    tab.count(css("{weave} .under .yarn")),
-    i => tab.attribute(css("{weave} .under > :nth-child({i + 1}) .yarn"), "d"),
-  )
-}
-
-// All that the page shows of a game: its words, its badge, its weave and its guide.
-fn picture(tab: BrowserTab) -> Text {
-  (x, y) = badge_center(tab)
-  (width, height) = badge_size(tab)
-  lines = threads(tab) + [tab.attribute(css(".dots"), "points")]
-  "{tab.texts(css(".marquee")).join("")}, {tab.count(css(".screen > .window"))} windows, "
-    + "{width} by {height} at {x},{y}, {lines.filter_map(line => line).join(" ")}"
-}
 
 fn is_paused(tab: BrowserTab) -> Bool { tab.is_visible("Paused") and tab.is_focused("Resume") }
 
@@ -40,9 +22,9 @@ const second_screen = "Screen 2 of 12 Note to Self"
 
 fn pause_and_reload(tab: BrowserTab) {
   tab.click("Pause")
-  left = picture(tab)
+  left = game_shown(tab)
   tab.reload()
-  expect is_paused(tab) and picture(tab) == left
+  expect is_paused(tab) and game_shown(tab) == left
 }
 
 test "a paused game comes back as it was, stays still, and its corner has the whole path" {
@@ -51,20 +33,21 @@ test "a paused game comes back as it was, stays still, and its corner has the wh
   play_until(tab, bounces: 2)
   tab.key_up("right")
   pause_and_reload(tab)
-  back = picture(tab)
+  back = game_shown(tab)
   expect badge_size(tab) == (20.0, 4.0) and bounces(tab) == "2"
   wait(5s)
-  expect picture(tab) == back
+  expect game_shown(tab) == back
   tab.click("Resume")
   wait(5s)
   expect tab.texts(css(".verdict p")) == ["Bottom right, after 3 bounces."]
   expect tab.name_of(css(".verdict .stars")) == "3 of 3 stars"
-  legs: List<Text?> = ["M46 58L70 34", "M10 22L46 58", "M10 22L30 2", "M30 2L86 58"]
-  expect threads(tab) == legs and threads(tab, "#path-0") == legs
+  legs: List<Text> = ["M46 58L70 34", "M10 22L46 58", "M10 22L30 2", "M30 2L86 58"]
+  expect threads(tab) == legs and threads(tab, weave: "#path-0") == legs
   tab.reload()
   expect is_waiting_on(tab, second_screen)
   tab.click("Screens")
-  expect tab.texts(css(".quilt li p"))[0] == "Best 3, par 6" and threads(tab, "#path-1") == legs
+  expect tab.texts(css(".quilt li p"))[0] == "Best 3, par 6"
+    and threads(tab, weave: "#path-1") == legs
 }
 
 test "a running game comes back paused, and can be rewound to before a pop-up closed" {
@@ -79,9 +62,9 @@ test "a running game comes back paused, and can be rewound to before a pop-up cl
   tab.reload()
   expect is_paused(tab) and badge_center(tab) == (x.ceil(), y.ceil())
   expect bounces(tab) == "3" and tab.count(css(".window")) == 4
-  back = picture(tab)
+  back = game_shown(tab)
   tab.reload()
-  expect is_paused(tab) and picture(tab) == back
+  expect is_paused(tab) and game_shown(tab) == back
   for _ in 0..3 { tab.click("Rewind") }
   expect badge_center(tab) == (30.0, 24.0) and bounces(tab) == "1"
   expect tab.count(css(".window")) == 5
@@ -99,14 +82,6 @@ test "a replay of an earlier screen comes back, until it's restarted" {
   expect is_waiting_on(tab, second_screen)
 }
 
-fn outline_center(tab: BrowserTab, n: Int) -> (F64, F64) {
-  outline = ".guide rect:nth-of-type({n})"
-  (
-    number_in(tab, outline, "x") + number_in(tab, outline, "width") / 2.0,
-    number_in(tab, outline, "y") + number_in(tab, outline, "height") / 2.0,
-  )
-}
-
 test "a reload drops the aim, and the badge lands where the guide then shows" {
   tab = open_muted("/#play")
   tab.click("Start")
@@ -116,7 +91,7 @@ test "a reload drops the aim, and the badge lands where the guide then shows" {
   expect tab.count(css(".on-target")) == 1 and tab.count(css(".aimed")) == 1
   tab.reload()
   expect badge_size(tab) == (12.0, 12.0) and tab.count(css(".on-target, .aimed")) == 0
-  expect [1, 2, 3].map(n => outline_center(tab, n)) == [(6.0, 10.0), (10.0, 6.0), (58.0, 54.0)]
+  expect outlines(tab) == ["6,10 12x12", "10,6 12x12", "58,54 12x12"]
   tab.click("Resume")
   play_until(tab, bounces: 4)
   expect threads(tab)[1..4] == ["M6 10L50 54", "M6 10L10 6", "M10 6L58 54"]
@@ -170,9 +145,9 @@ test "each tab comes back to its own game, and nonsense in its place is passed o
   other.click("Start")
   wait(500ms)
   other.click("Pause")
-  left = [picture(tab), picture(other)]
+  left = [game_shown(tab), game_shown(other)]
   for it in [tab, other] { it.reload() }
-  expect [picture(tab), picture(other)] == left and is_paused(tab) and is_paused(other)
+  expect [game_shown(tab), game_shown(other)] == left and is_paused(tab) and is_paused(other)
   tab.store(:session, key, "nonsense")
   tab.reload()
   expect is_waiting_on(tab, first_screen)

@@ -1,13 +1,11 @@
 import test_tabs { BrowserTab, css, wait }
-import ../helpers { badge_center, keep_slope, number_in, open_muted }
+import ../helpers { badge_center, frame_of, keep_slope, number_in, open_muted }
 
 with test_tabs
 
 const paint = "Paint, window 2"
 
-fn paint_frame(tab: BrowserTab) -> List<F64> {
-  ["x", "y", "width", "height"].map(name => number_in(tab, ".app-paint", name))
-}
+fn paint_frame(tab: BrowserTab) -> (F64, F64, F64, F64) { frame_of(tab, ".app-paint") }
 
 // Presses at one point of the screen and moves to another, without letting go.
 fn pull(tab: BrowserTab, from: (F64, F64), to: (F64, F64)) {
@@ -21,16 +19,16 @@ test "a window is dragged and resized, and each drag is one step to undo" {
   pull(tab, (50.0, 30.0), (55.0, 20.0))
   tab.point_at(css(".screen"), 60.0, 25.0)
   tab.pointer_up()
-  expect paint_frame(tab) == [52.0, 17.0, 26.0, 18.0]
+  expect paint_frame(tab) == (52.0, 17.0, 26.0, 18.0)
   pull(tab, (78.0, 35.0), (105.0, 31.0))
   tab.pointer_up()
-  expect paint_frame(tab) == [52.0, 17.0, 44.0, 14.0]
+  expect paint_frame(tab) == (52.0, 17.0, 44.0, 14.0)
   tab.click("Undo")
   tab.click("Undo")
-  expect paint_frame(tab) == [42.0, 22.0, 26.0, 18.0] and tab.is_disabled("Undo")
+  expect paint_frame(tab) == (42.0, 22.0, 26.0, 18.0) and tab.is_disabled("Undo")
   tab.click("Redo")
   tab.reload()
-  expect paint_frame(tab) == [52.0, 17.0, 26.0, 18.0]
+  expect paint_frame(tab) == (52.0, 17.0, 26.0, 18.0)
 }
 
 test "a drag that's interrupted changes nothing" {
@@ -43,19 +41,19 @@ test "a drag that's interrupted changes nothing" {
 
   tab.finger_down(css(".screen"), 50.0, 30.0)
   tab.finger_move(css(".screen"), 60.0, 40.0)
-  expect paint_frame(tab) == [52.0, 32.0, 26.0, 18.0]
+  expect paint_frame(tab) == (52.0, 32.0, 26.0, 18.0)
   tab.cancel_touch()
-  expect paint_frame(tab) == [42.0, 22.0, 26.0, 18.0] and tab.is_disabled("Undo")
+  expect paint_frame(tab) == (42.0, 22.0, 26.0, 18.0) and tab.is_disabled("Undo")
 }
 
 test "Escape calls off a resize by the handle" {
   tab = open_muted("/#make")
   tab.click(paint)
   pull(tab, (68.0, 40.0), (78.0, 45.0))
-  expect paint_frame(tab) == [42.0, 22.0, 36.0, 23.0]
+  expect paint_frame(tab) == (42.0, 22.0, 36.0, 23.0)
   tab.press("escape")
   tab.pointer_up()
-  expect paint_frame(tab) == [42.0, 22.0, 26.0, 18.0]
+  expect paint_frame(tab) == (42.0, 22.0, 26.0, 18.0)
 }
 
 test "whatever the pointer takes hold of, Escape lets go of it and the arrows then move it" {
@@ -92,7 +90,7 @@ test "the arrow keys move a piece, and with Shift they resize a window" {
   tab = open_muted("/#make")
   tab.press_in(paint, "left")
   tab.press("shift+down")
-  expect paint_frame(tab) == [41.0, 22.0, 26.0, 19.0]
+  expect paint_frame(tab) == (41.0, 22.0, 26.0, 19.0)
   tab.press_in("The badge", "up")
   expect badge_center(tab) == (16.0, 34.0) and tab.is_disabled("Close window")
 }
@@ -320,7 +318,7 @@ test "closing or undoing a window in the middle of its drag ends the drag, and t
   tab.pointer_up()
   expect number_in(tab, ".app-notes", "x") == 0.0 and badge_center(tab) == (16.0, 36.0)
   tab.click("Undo")
-  expect paint_frame(tab) == [42.0, 22.0, 26.0, 18.0] and tab.is_disabled("Undo")
+  expect paint_frame(tab) == (42.0, 22.0, 26.0, 18.0) and tab.is_disabled("Undo")
 
   before = saved_draft(tab)
   carry_out(tab, :add)
@@ -337,8 +335,8 @@ test "once the selected window is closed, the arrows move nothing until Tab sele
   tab.click("Notes, window 1")
   tab.press("delete")
   tab.press("right")
-  expect paint_frame(tab)[..2] == [42.0, 22.0]
+  expect paint_frame(tab) == (42.0, 22.0, 26.0, 18.0)
   tab.press("tab")
   tab.press("right")
-  expect paint_frame(tab)[..2] == [43.0, 22.0]
+  expect paint_frame(tab) == (43.0, 22.0, 26.0, 18.0)
 }

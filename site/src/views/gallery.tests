@@ -1,6 +1,9 @@
 import test_tabs { BrowserTab, becomes_true, css, wait }
 import ../rules/catalog { levels }
-import ../helpers { badge_center, game_shown, keep_slope, open_muted, play_until, win_first_screen }
+import ../helpers {
+  badge_center, bounces, game_shown, gauge, heading, keep_slope, open_muted, play_until,
+  win_first_screen,
+}
 
 with test_tabs
 
@@ -71,7 +74,7 @@ test "the quilt opens just the screens that a saved corner is on, or is before" 
   }
 
   tab.click("Play Cascade")
-  expect tab.texts(css("hgroup")) == ["Screen 6 of 12 Cascade"]
+  expect heading(tab) == "Screen 6 of 12 Cascade"
 }
 
 test "a better run on a solved screen takes the place of the one that was saved" {
@@ -103,8 +106,8 @@ test "a screen's patch returns to its paused game, with its aim and its way forw
   tab.press("up")
   press_patch(tab, "Fresh Install")
   expect tab.is_visible("Paused") and tab.is_visible("Assisted")
-  expect badge_center(tab) == (10.0, 6.0) and tab.texts(css("#bounces")) == ["3"]
-  expect tab.name_of(css(".gauge")) == "Shape 5 of 9, from tall to wide, aiming for shape 4"
+  expect badge_center(tab) == (10.0, 6.0) and bounces(tab) == "3"
+  expect gauge(tab) == "Shape 5 of 9, from tall to wide, aiming for shape 4"
   tab.click("Forward")
   expect badge_center(tab) == (x.floor(), y.floor())
 }

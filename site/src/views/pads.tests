@@ -1,30 +1,13 @@
 // Aiming while the game is paused.
 import test_tabs { BrowserTab, becomes_true, css, wait }
 import ../helpers {
-  badge_center, badge_size, make_slope, number_in, open_muted, play_until, win_first_screen,
+  badge_center, badge_size, bounces, gauge, make_slope, open_muted, outlines, play_until, threads,
+  win_first_screen,
 }
 
 with test_tabs
 
 fn is_gold(tab: BrowserTab) -> Bool { tab.count(css(".on-target")) == 1 }
-fn gauge(tab: BrowserTab) -> Text { tab.name_of(css(".gauge")) }
-
-// The center, the width and the height of each of the guide's outlines.
-fn outlines(tab: BrowserTab) -> List<Text> {
-  List.filled_by(tab.count(css(".guide rect")), i => {
-    [x, y, width, height] = ["x", "y", "width", "height"].map(
-      name => number_in(tab, ".guide rect:nth-of-type({i + 1})", name)
-    ) else panic("there are four")
-    "{x + width / 2.0},{y + height / 2.0} {width}x{height}"
-  })
-}
-
-fn threads(tab: BrowserTab, weave: Str) -> List<Text> {
-  List.filled_by(
-    tab.count(css("{weave} .under .yarn")),
-    i => tab.attribute(css("{weave} .under > :nth-child({i + 1}) .yarn"), "d") else "",
-  )
-}
 
 fn start_and_rewind(tab: BrowserTab, bounces: Int) {
   tab.click("Start")
@@ -62,7 +45,7 @@ test "an aim leaves the badge alone, turns the line gold, outlasts the help, and
   expect tab.has_text(css(".verdict"), "Top left, after 1 bounce.")
   expect tab.name_of(css(".verdict .stars")) == "2 of 3 stars"
   for weave in [".backdrop", "#path-0"] {
-    expect threads(tab, weave) == ["M50 54L70 34", "M4 8L50 54"]
+    expect threads(tab, weave: weave) == ["M50 54L70 34", "M4 8L50 54"]
   }
 
   expect tab.stored(:local, "hit-the-corner")?.contains(`"a20tt44"`) == true
@@ -100,8 +83,8 @@ test "the outlines allow for a notch that will be refused, and the badge lands o
   expect gauge(tab).ends_with("aiming for shape 1")
   expect outlines(tab) == ["47,51 6x18", "49,49 6x18", "51,51 6x18"]
   tab.click("Resume")
-  expect becomes_true(2s, () => tab.texts(css("#bounces")) == ["5"])
-  expect threads(tab, ".backdrop")[2..5] == ["M42 46L47 51", "M47 51L49 49", "M49 49L51 51"]
+  expect becomes_true(2s, () => bounces(tab) == "5")
+  expect threads(tab)[2..5] == ["M42 46L47 51", "M47 51L49 49", "M49 49L51 51"]
   expect badge_size(tab) == (6.0, 18.0) and tab.count(css(".aimed")) == 0
 }
 

@@ -1,15 +1,9 @@
 // Rewind and Forward, on the page.
-import test_tabs { BrowserTab, css, wait }
+import test_tabs { css, wait }
 import ../rules/catalog { levels }
-import ../helpers { badge_center, badge_size, open_muted, play_until }
+import ../helpers { badge_size, game_shown, open_muted, play_until }
 
 with test_tabs
-
-// Where the badge is, and the count of bounces.
-fn moment(tab: BrowserTab) -> (F64, F64, Text) {
-  (x, y) = badge_center(tab)
-  (x, y, tab.texts(css("#bounces")).join(""))
-}
 
 test "Rewind goes back a bounce at a time, and Forward returns to a corner that's assisted" {
   tab = open_muted("/#play")
@@ -19,24 +13,24 @@ test "Rewind goes back a bounce at a time, and Forward returns to a corner that'
   expect not tab.is_visible("Assisted") and tab.is_disabled("Forward")
   for bounce in [(30.0, 2.0, "3"), (10.0, 22.0, "2"), (46.0, 58.0, "1")] {
     tab.click("Rewind")
-    expect moment(tab) == bounce and badge_size(tab) == (20.0, 4.0)
+    expect game_shown(tab).moment() == bounce and badge_size(tab) == (20.0, 4.0)
     expect tab.is_visible("Paused") and tab.is_visible("Assisted")
   }
 
   tab.click("Rewind")
   wait(1s)
-  expect moment(tab) == (70.0, 34.0, "0") and badge_size(tab) == (12.0, 12.0)
+  expect game_shown(tab).moment() == (70.0, 34.0, "0") and badge_size(tab) == (12.0, 12.0)
   expect tab.count(css(".yarn")) == 0 and tab.is_disabled("Rewind") and tab.is_visible("Assisted")
   for _ in 0..3 { tab.click("Forward") }
   wait(1s)
-  expect moment(tab) == (30.0, 2.0, "3")
+  expect game_shown(tab).moment() == (30.0, 2.0, "3")
   tab.click("Resume")
   wait(3s)
   expect tab.texts(css(".verdict p"))
     == ["Bottom right, after 3 bounces.", "Assisted by rewinding or aiming, so no third star."]
   expect tab.name_of(css(".verdict .stars")) == "2 of 3 stars"
   tab.press("backspace")
-  expect moment(tab) == (86.0, 58.0, "3") and tab.is_visible("Assisted")
+  expect game_shown(tab).moment() == (86.0, 58.0, "3") and tab.is_visible("Assisted")
   expect not tab.is_visible("Rewind") and not tab.is_visible("Forward")
   tab.click("Next screen")
   expect tab.is_visible("Note to Self") and not tab.is_visible("Assisted")
@@ -60,7 +54,7 @@ test "a pop-up comes back with a Rewind to before it was bumped" {
     ("Forward", (34.0, 28.0, "2"), 4),
   ] {
     tab.click(button)
-    expect moment(tab) == bounce and tab.count(css(".window")) == windows
+    expect game_shown(tab).moment() == bounce and tab.count(css(".window")) == windows
   }
 
   expect tab.is_enabled("Forward")
@@ -78,17 +72,17 @@ test "Backspace goes once however long it's held, and Restart leaves nothing to 
   tab.key_down("backspace")
   tab.key_repeat("backspace")
   tab.key_up("backspace")
-  expect moment(tab) == (10.0, 6.0, "3")
+  expect game_shown(tab).moment() == (10.0, 6.0, "3")
   for _ in 0..2 { tab.press("backspace") }
   tab.key_down("shift")
   tab.key_down("backspace")
   tab.key_repeat("backspace")
   tab.key_up("backspace")
   tab.key_up("shift")
-  expect moment(tab) == (6.0, 10.0, "2")
+  expect game_shown(tab).moment() == (6.0, 10.0, "2")
   tab.click("Restart")
   tab.press("shift+backspace")
-  expect moment(tab) == (70.0, 34.0, "0") and not tab.is_visible("Assisted")
+  expect game_shown(tab).moment() == (70.0, 34.0, "0") and not tab.is_visible("Assisted")
 }
 
 test "Enter on Rewind goes once however long it's held, and Space resumes after a click" {
@@ -99,7 +93,7 @@ test "Enter on Rewind goes once however long it's held, and Space resumes after 
   tab.key_down("enter")
   tab.key_repeat("enter")
   tab.key_up("enter")
-  expect moment(tab) == (10.0, 6.0, "3") and tab.is_focused("Rewind")
+  expect game_shown(tab).moment() == (10.0, 6.0, "3") and tab.is_focused("Rewind")
   tab.click("Rewind")
   expect tab.is_focused("Resume")
 }
@@ -131,22 +125,22 @@ test "Rewind wakes a game that has gone to sleep, and Forward puts it back" {
   for key in ["up", "right"] { tab.press(key) }
   tab.click("Resume")
   wait(602s)
-  asleep = moment(tab)
+  asleep = game_shown(tab).moment()
   expect tab.has_text(css(".verdict"), "393 bounces") and not tab.is_visible("Assisted")
   tab.click("Rewind")
-  expect moment(tab) == (6.0, 26.0, "393") and tab.count(css(".ending")) == 0
+  expect game_shown(tab).moment() == (6.0, 26.0, "393") and tab.count(css(".ending")) == 0
   expect tab.is_visible("Assisted")
   expect tab.attribute(css(".dots"), "points") == "14,34 6,26"
     and tab.count(css(".guide rect")) == 0
   tab.click("Forward")
-  expect moment(tab) == asleep and tab.is_visible("The screen went to sleep")
+  expect game_shown(tab).moment() == asleep and tab.is_visible("The screen went to sleep")
   tab.press("backspace")
   tab.set_frame_rate(60)
   tab.click("Resume")
   wait(380ms)
   expect tab.count(css(".ending")) == 0
   wait(300ms)
-  expect moment(tab) == asleep and tab.is_visible("The screen went to sleep")
+  expect game_shown(tab).moment() == asleep and tab.is_visible("The screen went to sleep")
   tab.click("Play again")
   expect not tab.is_visible("Assisted")
 }

@@ -1,6 +1,6 @@
 import test_tabs { css, wait }
 import ../rules/catalog { levels }
-import ../helpers { open_muted, badge_center, badge_size, tap_out }
+import ../helpers { badge_center, badge_size, bounces, open_muted, tap_out }
 
 with test_tabs
 
@@ -47,5 +47,5 @@ test "Space pauses after a click on Restart, and doesn't restart again" {
   tab.press("right")
   wait(2s)
   tab.press("space")
-  expect tab.is_visible("Paused") and tab.texts(css("#bounces")) == ["1"]
+  expect tab.is_visible("Paused") and bounces(tab) == "1"
 }
