@@ -1,6 +1,9 @@
 // What the page tests share.
+import json
 import test_tabs { BrowserTab, becomes_true, css, open_blank_tab, wait }
 import ./rules/badge { Push }
+import ./rules/catalog { levels }
+import ./rules/desktop { Desktop }
 
 pub fn number_in(tab: BrowserTab, selector: Str, attribute: Str) -> F64 {
   text = tab.attribute(css(selector), attribute) else panic("{selector} has no {attribute}")
@@ -116,6 +119,40 @@ pub fn open_muted(address: Str, browser: Str = "tab") -> BrowserTab {
   tab.store(:local, "hit-the-corner-muted", "true")
   tab.visit(address)
   tab
+}
+
+// Saves progress and kept courses as another tab would. Each run is on the screen with that index.
+// The JSON is spelled out, and an empty part is left out, so that old saves have to go on reading.
+pub fn store_library(tab: BrowserTab, runs: [(Int, Str)] = [], courses: [Str] = []) {
+  bests = runs.map(((screen, run)) => "{json.quote(levels[screen].desktop.name)}:{json.quote(run)}")
+  var parts = List<Text>()
+  if not runs.is_empty() { parts.push("\"best_runs\":\{{bests.join(",")}}") }
+  if not courses.is_empty() { parts.push("\"courses\":{json.encode(courses)}") }
+  tab.store(:local, "hit-the-corner", "\{{parts.join(",")}}")
+}
+
+// The link that's on the clipboard, as an address that a tab can open.
+pub fn copied_link(tab: BrowserTab) -> Text {
+  (_, some(fragment)) = (tab.copied() else "").cut('#') else panic("no link was copied")
+  "/#{fragment}"
+}
+
+const draft_key = "hit-the-corner-draft"
+
+pub fn saved_draft(tab: BrowserTab) -> Desktop {
+  json.decode<Desktop>(tab.stored(:local, draft_key) else panic("no draft is saved"))
+}
+
+// Saves a draft as another tab would.
+pub fn store_draft(tab: BrowserTab, draft: Desktop) {
+  tab.store(:local, draft_key, json.encode(draft))
+}
+
+pub fn menu_item(title: Str) -> Text { css("[role=menuitem]", text: title) }
+
+pub fn add_window(tab: BrowserTab, title: Str) {
+  tab.click("Add window")
+  tab.click(menu_item(title))
 }
 
 pub fn move_badge(tab: BrowserTab, key: Str, times: Int = 1) {

@@ -1,13 +1,9 @@
 import ./game { max_ticks, replay }
 import ./geometry { Point }
+import ./helpers { played_out }
 import ./run_text
 
 fn first_screen() -> Stage { :level(progress.first_unsolved(progress.bests(BestRuns()))) }
-
-fn played_out(take attempt: Attempt, run: [Push]) -> Attempt {
-  for push in run { _ = attempt.tick(push) }
-  attempt
-}
 
 fn saved_by(attempt: Attempt) -> BestRuns {
   var runs = BestRuns()

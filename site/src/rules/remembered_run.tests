@@ -2,6 +2,7 @@ import ./badge { Badge }
 import ./catalog { levels }
 import ./desktop { window }
 import ./drafting
+import ./helpers { played_out }
 import ./progress { BestRuns }
 import ./stage { Stage }
 
@@ -12,8 +13,7 @@ const slope = Desktop {
 
 // Plays the run, and then rests until the game is over.
 fn played(stage: Stage, text: Str) -> Attempt {
-  var attempt = Attempt(stage)
-  for push in run_text.read(text) else panic("it's a run") { _ = attempt.tick(push) }
+  var attempt = played_out(Attempt(stage), run_text.read(text) else panic("it's a run"))
   while not attempt.game.is_over() { _ = attempt.tick(:rest) }
   attempt
 }

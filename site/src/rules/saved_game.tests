@@ -1,6 +1,7 @@
 import ./badge { Push }
 import ./catalog { levels }
 import ./game { max_ticks }
+import ./helpers { played_out }
 import ./progress { BestRuns }
 
 // The player's bests, once they've solved this many screens.
@@ -10,11 +11,6 @@ fn bests_after(solved: Size) -> List<Finish?> {
 
 fn screen(index: LevelIndex) -> Stage {
   :level(progress.unlocked(bests_after(index), index) else panic("it's open"))
-}
-
-fn played_out(take attempt: Attempt, run: [Push]) -> Attempt {
-  for push in run { _ = attempt.tick(push) }
-  attempt
 }
 
 // Saves the game as text, and reads it back.

@@ -1,6 +1,8 @@
 // What a reload comes back to.
 import test_tabs { BrowserTab, becomes_true, css, wait }
-import ../helpers { badge_center, bounces, game_shown, heading, make_slope, move_badge, open_muted }
+import ../helpers {
+  badge_center, bounces, game_shown, heading, make_slope, move_badge, open_muted, store_library,
+}
 
 with test_tabs
 
@@ -17,6 +19,8 @@ test "a reload after Restart in a trial comes back to that trial, waiting at its
   expect tab.texts(css(".marquee")) == ["Trial run My Desktop Bounces 0"]
   expect badge_center(tab) == (80.0, 44.0) and tab.is_focused("Start")
 }
+
+const course_b = "42.up_left-18-16-4.music-40-10-60-30.w10"
 
 type Way = trial | surprise | kept | link | screen
 
@@ -37,7 +41,7 @@ fn open_by(tab: BrowserTab, way: Way) {
 test "however a desktop was opened, and whatever was played before, a reload comes back to it" {
   set_time_limit(120s)
   tab = open_muted("/#screens")
-  tab.store(:local, "hit-the-corner", `{"courses":["42.up_left-18-16-4.music-40-10-60-30.w10"]}`)
+  store_library(tab, courses: [course_b])
   earlier = each(Way.all)
   for way in Way.all {
     open_by(tab, earlier)
@@ -105,7 +109,7 @@ test "a bookmark that can't be played is passed over" {
 
 test "if the browser runs out of room, a reload never goes back to a desktop that was left" {
   tab = open_muted("/#screens")
-  tab.store(:local, "hit-the-corner", `{"courses":["42.up_left-18-16-4.music-40-10-60-30.w10"]}`)
+  store_library(tab, courses: [course_b])
   earlier = each(Way.trial, :kept)
   for way in Way.all {
     if way == earlier { continue }

@@ -2,8 +2,8 @@
 import test_tabs { BrowserTab, becomes_true, css, role, wait }
 import ../rules/catalog { levels }
 import ../helpers {
-  badge_center, badge_size, bounces, game_shown, heading, make_slope, open_muted, outlines,
-  play_until, threads, win_first_screen,
+  badge_center, badge_size, bounces, copied_link, game_shown, heading, make_slope, open_muted,
+  outlines, play_until, store_library, threads, win_first_screen,
 }
 
 with test_tabs
@@ -52,8 +52,7 @@ test "a paused game comes back as it was, stays still, and its corner has the wh
 
 test "a running game comes back paused, and can be rewound to before a pop-up closed" {
   tab = open_muted("/#screens")
-  saved = "\"{levels[2].desktop.name}\":\"{levels[2].recorded}\""
-  tab.store(:local, "hit-the-corner", "\{\"best_runs\":\{{saved}}}")
+  store_library(tab, runs: [(2, levels[2].recorded)])
   tab.click("Play Are You Sure?")
   tab.click("Start")
   play_until(tab, bounces: 3)
@@ -118,18 +117,18 @@ test "a trial comes back and is kept whole, and its link comes back but not to a
   tab.click("Keep course")
   expect tab.is_visible("“My Desktop” is now under Screens, with a par of 6.")
   tab.click("Copy link")
-  (_, some(code)) = (tab.copied() else "").cut('#') else panic("a link was copied")
-  tab.visit("/#{code}")
+  link = copied_link(tab)
+  tab.visit(link)
   tab.click("Show me")
   wait(5s)
   expect tab.texts(css(".verdict p")) == ["The recorded run takes 3 bounces. Now it's your turn."]
 
-  linked = open_muted("/#{code}", browser: "friend")
+  linked = open_muted(link, browser: "friend")
   reload_after_two_bounces(linked)
   expect heading(linked) == "Custom course My Desktop"
   linked.visit(each("/", "/?afresh") + "#course-41.up_left-18-16-4..w10")
   expect is_waiting_on(linked, "Custom course A")
-  linked.visit("/#{code}")
+  linked.visit(link)
   expect is_waiting_on(linked, "Custom course My Desktop")
 }
 

@@ -1,17 +1,12 @@
 // Choosing pieces and moving them, while the draft changes underneath.
-import json
 import random
 import test_tabs { BrowserTab, css }
-import ../helpers { badge_center, number_in, open_muted }
+import ../helpers {
+  add_window, badge_center, menu_item, number_in, open_muted, saved_draft, store_draft,
+}
 import ../rules/desktop { App }
 
 with test_tabs
-
-const draft_key = "hit-the-corner-draft"
-
-fn saved_draft(tab: BrowserTab) -> Desktop {
-  json.decode<Desktop>(tab.stored(:local, draft_key) else return drafting.first_draft())
-}
 
 // No two windows here have the same app, so that's how the player tells them apart.
 type Choice = badge | window(App)
@@ -57,6 +52,7 @@ test "whatever changes the draft ends a drag, and an arrow moves just the piece 
   set_time_limit(120s)
   var rng = random.new(each(0..4))
   tab = open_muted("/#make")
+  store_draft(tab, drafting.first_draft())
   var chosen: Choice? = none, is_button_down = false, is_dragging = false
   for _ in 0..100 {
     step = steps[rng.below(steps.size)]
@@ -92,8 +88,7 @@ test "whatever changes the draft ends a drag, and an arrow moves just the piece 
       :let_go => {}
       // That leaves the focus on the menu, where the arrows aren't the board's.
       :add => if App.all[..5].first_where(it => not choices(before).has(:window(it))) is some(app) {
-        tab.click("Add window")
-        tab.click(css("[role=menuitem]", text: app.title))
+        add_window(tab, app.title)
         tab.focus("Turn badge")
         chosen = none
       }
@@ -102,11 +97,7 @@ test "whatever changes the draft ends a drag, and an arrow moves just the piece 
       :redo => tab.press("ctrl+shift+z")
       // There's no telling which of another tab's windows is which.
       :other_tab => if before.windows.size > 1 {
-        tab.store(:local, draft_key, json.encode(Desktop {
-          ..before,
-          windows: before.windows[1..],
-        }))
-
+        store_draft(tab, Desktop { ..before, windows: before.windows[1..] })
         if chosen != :badge { chosen = none }
       }
       :arrow => {
@@ -127,7 +118,7 @@ test "Add window selects nothing if another tab has just filled the desktop" {
   tab.click("Add window")
   var full = drafting.first_draft()
   for _ in 0..14 { drafting.add(edit full, :files) }
-  tab.store(:local, draft_key, json.encode(full))
-  tab.click(css("[role=menuitem]", text: "Music"))
+  store_draft(tab, full)
+  tab.click(menu_item("Music"))
   expect saved_draft(tab) == full and tab.is_disabled("Close window")
 }

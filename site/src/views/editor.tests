@@ -1,5 +1,9 @@
 import test_tabs { BrowserTab, css, wait }
-import ../helpers { badge_center, frame_of, keep_slope, number_in, open_muted }
+import ../rules/desktop { Desktop }
+import ../helpers {
+  add_window, badge_center, copied_link, frame_of, keep_slope, number_in, open_muted, saved_draft,
+  store_library,
+}
 
 with test_tabs
 
@@ -97,8 +101,7 @@ test "the arrow keys move a piece, and with Shift they resize a window" {
 
 test "windows are added and closed, and Undo leaves the name alone" {
   tab = open_muted("/#make")
-  tab.click("Add window")
-  tab.click(css("[role=menuitem]", text: "Music"))
+  add_window(tab, "Music")
   expect tab.texts(css(".window")) == ["Notes", "Paint", "Music"]
   tab.focus(paint)
   tab.click("Close window")
@@ -157,8 +160,7 @@ test "a kept course opens in a friend's browser, where its run can be watched" {
   aim_at_corner(tab)
   make_and_keep(tab, "Für <dich> #1")
   tab.click("Copy link")
-  (_, some(fragment)) = (tab.copied() else "").cut('#') else panic("no link was copied")
-  friend = open_muted("/#{fragment}", browser: "friend")
+  friend = open_muted(copied_link(tab), browser: "friend")
   expect friend.texts(css("h1")) == ["Für <dich> #1"]
   friend.click("Show me")
   wait(1s)
@@ -182,22 +184,16 @@ test "a course can be deleted and brought back, and two tabs don't lose each oth
 
 test "a saved course whose run doesn't solve it isn't listed" {
   tab = open_muted("/#screens")
-  tab.store(
-    :local,
-    "hit-the-corner",
-    `{"courses":["41.up_left-18-16-4..t10","42.up_left-18-16-4..w10"]}`,
-  )
+  store_library(tab, courses: ["41.up_left-18-16-4..t10", "42.up_left-18-16-4..w10"])
   expect tab.texts(css(".shelf h2")) == ["B"]
 }
 
 // The shelf has a course named A, and one named B that has a window.
 fn open_with_courses() -> BrowserTab {
   tab = open_muted("/#make")
-  tab.store(
-    :local,
-    "hit-the-corner",
-    `{"courses":["41.up_left-18-16-4..w10","42.up_left-18-16-4.music-40-10-60-30.w10"]}`,
-  )
+  store_library(tab, courses: [
+    "41.up_left-18-16-4..w10", "42.up_left-18-16-4.music-40-10-60-30.w10",
+  ])
   tab
 }
 
@@ -224,24 +220,17 @@ fn carry_out(tab: BrowserTab, step: Step) {
   match step {
     :turn => tab.click("Turn badge")
     :nudge => tab.press_in("The badge", "down")
-    :add => {
-      tab.click("Add window")
-      tab.click(css("[role=menuitem]", text: "Music"))
-    }
+    :add => add_window(tab, "Music")
     :copy_a => edit_copy_of(tab, "A")
     :copy_b => edit_copy_of(tab, "B")
   }
-}
-
-fn saved_draft(tab: BrowserTab) -> Text {
-  tab.stored(:local, "hit-the-corner-draft") else panic("no draft is saved")
 }
 
 test "whichever step follows which, Undo and Redo pass through just the drafts that there were" {
   set_time_limit(120s)
   tab = open_with_courses()
   tab.type("Course name", "Mine")
-  var drafts: List<Text> = [saved_draft(tab)]
+  var drafts: List<Desktop> = [saved_draft(tab)]
   for first in Step.all {
     for second in Step.all {
       for step in [first, second] {
@@ -294,7 +283,7 @@ test "Undo brings back a replaced draft after 1,200 steps, and the question says
   set_time_limit(180s)
   tab = keep_slope()
   tab.click("Make")
-  carry_out(tab, :add)
+  add_window(tab, "Music")
   replaced = saved_draft(tab)
   for button in ["Screens", "Edit a copy of My Desktop"] { tab.click(button) }
   question = tab.texts(css("dialog")).join("")
@@ -321,7 +310,7 @@ test "closing or undoing a window in the middle of its drag ends the drag, and t
   expect paint_frame(tab) == (42.0, 22.0, 26.0, 18.0) and tab.is_disabled("Undo")
 
   before = saved_draft(tab)
-  carry_out(tab, :add)
+  add_window(tab, "Music")
   pull(tab, (36.0, 12.0), (39.0, 14.0))
   tab.press("ctrl+z")
   expect tab.texts(css(".window")) == ["Notes", "Paint"]

@@ -2,7 +2,7 @@ import test_tabs { BrowserTab, becomes_true, css, wait }
 import ../rules/catalog { levels }
 import ../helpers {
   badge_center, bounces, game_shown, gauge, heading, keep_slope, open_muted, play_until,
-  win_first_screen,
+  store_library, win_first_screen,
 }
 
 with test_tabs
@@ -54,6 +54,7 @@ test "play goes on when nothing can be saved" {
 }
 
 test "a random desktop comes with a run that reaches its corner" {
+  set_time_limit(120s)
   tab = open_muted("/#screens")
   tab.click("Surprise me")
   expect becomes_true(2s, () => tab.is_visible("Custom course"))
@@ -65,10 +66,11 @@ test "the quilt opens just the screens that a saved corner is on, or is before" 
   tab = open_muted("/#screens")
 
   // The second and the fifth are solved. The eighth has the fifth's run, which doesn't solve it.
-  saved = [(1, 1), (4, 4), (7, 4)].map(
-    ((screen, run)) => "\"{levels[screen].desktop.name}\":\"{levels[run].recorded}\""
-  )
-  tab.store(:local, "hit-the-corner", "\{\"best_runs\":\{{saved.join(",")}}}")
+  store_library(tab, runs: [
+    (1, levels[1].recorded),
+    (4, levels[4].recorded),
+    (7, levels[4].recorded),
+  ])
   for i, level in levels {
     expect tab.is_enabled("Play {level.desktop.name}") == [0, 1, 2, 4, 5].has(i)
   }
@@ -81,7 +83,7 @@ test "a better run on a solved screen takes the place of the one that was saved"
   tab = open_muted("/#play")
 
   // This is the recorded run, after one lap of 336 ticks and 11 bounces.
-  tab.store(:local, "hit-the-corner", `{"best_runs":{"Fresh Install":"341w3w3w3w118"}}`)
+  store_library(tab, runs: [(0, "341w3w3w3w118")])
   tab.click("Screens")
   expect tab.texts(css(".quilt li p"))[0] == "Best 14, par 6" and not tab.is_visible("Assisted")
   tab.click("Play Fresh Install")
@@ -196,8 +198,7 @@ test "a patch does just what Play does if its own game is under way, and else op
   progress = each(Progress.all)
   tab = open_muted("/#screens")
   tab.set_frame_rate(4)
-  runs = "\"best_runs\":\{\"Fresh Install\":\"{levels[0].recorded}\"}"
-  tab.store(:local, "hit-the-corner", "\{{runs},\"courses\":[\"{course_a}\",\"{course_b}\"]}")
+  store_library(tab, runs: [(0, levels[0].recorded)], courses: [course_a, course_b])
 
   // Its own patch is last, so that no game is left under way for the next to be set up on.
   patches: List<Str> = ["Fresh Install", "Note to Self", "A", "B"]

@@ -2,7 +2,8 @@
 import random
 import test_tabs { BrowserTab, css, wait }
 import ../helpers {
-  badge_center, make_slope, move_badge, number_in, open_muted, win_in_none, win_in_three,
+  add_window, badge_center, make_slope, move_badge, number_in, open_muted, win_in_none,
+  win_in_three,
 }
 
 with test_tabs
@@ -130,11 +131,6 @@ test "a trial's ending keeps the desktop that was solved, under the name that th
   tab.click("Play")
   tab.click("Keep course")
   expect shelf(tab) == ["Slope Par 6"] and number_in(tab, ".shelf .logo", "y") == 38.0
-}
-
-fn add_window(tab: BrowserTab, title: Str) {
-  tab.click("Add window")
-  tab.click(css("[role=menuitem]", text: title))
 }
 
 test "closing a window and adding it again brings the offer back" {

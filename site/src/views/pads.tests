@@ -1,8 +1,8 @@
 // Aiming while the game is paused.
 import test_tabs { BrowserTab, becomes_true, css, wait }
 import ../helpers {
-  badge_center, badge_size, bounces, gauge, make_slope, open_muted, outlines, play_until, threads,
-  win_first_screen,
+  badge_center, badge_size, bounces, copied_link, gauge, make_slope, open_muted, outlines,
+  play_until, threads, win_first_screen,
 }
 
 with test_tabs
@@ -129,9 +129,8 @@ test "an assisted trial makes a course like any other, whose recorded run can't 
   wait(5s)
   expect tab.texts(css(".verdict p")) == ["Top right, after 3 bounces."]
   for button in ["Keep course", "Copy link"] { tab.click(button) }
-  (_, fragment) = (tab.copied() else panic("nothing was copied")).cut('#')
 
-  friend = open_muted("/#{fragment else ""}", browser: "phone")
+  friend = open_muted(copied_link(tab), browser: "phone")
   expect friend.texts(css(".score dd")) == ["0", "6"] and not friend.is_visible("Assisted")
   friend.click("Show me")
   play_until(friend, bounces: 1)

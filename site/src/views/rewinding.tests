@@ -1,7 +1,7 @@
 // Rewind and Forward, on the page.
 import test_tabs { css, wait }
 import ../rules/catalog { levels }
-import ../helpers { badge_size, game_shown, open_muted, play_until }
+import ../helpers { badge_size, game_shown, open_muted, play_until, store_library }
 
 with test_tabs
 
@@ -42,8 +42,7 @@ test "Rewind goes back a bounce at a time, and Forward returns to a corner that'
 
 test "a pop-up comes back with a Rewind to before it was bumped" {
   tab = open_muted("/#screens")
-  saved = "\"{levels[2].desktop.name}\":\"{levels[2].recorded}\""
-  tab.store(:local, "hit-the-corner", "\{\"best_runs\":\{{saved}}}")
+  store_library(tab, runs: [(2, levels[2].recorded)])
   tab.click("Play Are You Sure?")
   tab.click("Start")
   play_until(tab, bounces: 3)
