@@ -1,8 +1,6 @@
 // Playing a screen with the keyboard.
 import test_tabs { css, open_tab, wait }
-import ./helpers {
-  badge_center, badge_size, bounces, gauge, heading, open_muted, threads, win_first_screen,
-}
+import ./helpers { badge_center, badge_size, bounces, gauge, heading, open_muted, threads, win_first_screen }
 
 with test_tabs
 

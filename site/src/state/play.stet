@@ -15,7 +15,7 @@ import ./effects
 import ./library
 import ./place
 import ./sound
-import ./tab_game
+import ./reloading
 
 pub type Phase = ready | running | paused | over
 
@@ -23,7 +23,7 @@ pub type Phase = ready | running | paused | over
 const bookmark_key = "hit-the-corner-playing"
 live saved = storage.slot<Bookmark?>(bookmark_key, none, area: :session, shows_notice: false)
 
-var reloaded = tab_game.load()
+var reloaded = reloading.load()
 
 var attempt = @reloaded?.attempt
   else Attempt(reloaded_stage() else :level(progress.first_unsolved(library.bests)))
@@ -55,7 +55,7 @@ live under_way = match @phase {
 task save_game {
   restart on @under_way
 
-  tab_game.save(@under_way)
+  reloading.save(@under_way)
 }
 
 fn reloaded_stage() -> Stage? {
@@ -84,7 +84,7 @@ fn write_bookmark() {
 task save_on_return {
   loop {
     await Window.wait_for(["pageshow"])
-    tab_game.save(@under_way)
+    reloading.save(@under_way)
     write_bookmark()
   }
 }

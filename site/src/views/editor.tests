@@ -1,9 +1,6 @@
 import test_tabs { BrowserTab, css, wait }
 import ../rules/desktop { Desktop }
-import ../helpers {
-  add_window, badge_center, copied_link, frame_of, keep_slope, number_in, open_muted, saved_draft,
-  store_library,
-}
+import ../helpers { add_window, badge_center, copied_link, frame_of, keep_slope, number_in, open_muted, saved_draft, store_library }
 
 with test_tabs
 
