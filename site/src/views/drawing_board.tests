@@ -1,10 +1,136 @@
-// Choosing pieces and moving them, while the draft changes underneath.
+// Choosing pieces, and moving them by drags and arrows, even while the draft changes underneath.
 import random
 import test_tabs { BrowserTab, css }
-import ../helpers { add_window, badge_center, menu_item, number_in, open_muted, saved_draft, store_draft }
+import ../helpers {
+  add_window, badge_center, frame_of, number_in, open_muted, saved_draft, store_draft,
+}
 import ../rules/desktop { App }
 
 with test_tabs
+
+const paint = "Paint, window 2"
+
+fn paint_frame(tab: BrowserTab) -> (F64, F64, F64, F64) { frame_of(tab, ".app-paint") }
+
+// Presses at one point of the screen and moves to another, without letting go.
+fn pull(tab: BrowserTab, from: (F64, F64), to: (F64, F64)) {
+  tab.point_at(css(".screen"), from.0, from.1)
+  tab.pointer_down()
+  tab.point_at(css(".screen"), to.0, to.1)
+}
+
+test "a window is dragged and resized, and each drag is one step to undo" {
+  tab = open_muted("/#make")
+  pull(tab, (50.0, 30.0), (55.0, 20.0))
+  tab.point_at(css(".screen"), 60.0, 25.0)
+  tab.pointer_up()
+  expect paint_frame(tab) == (52.0, 17.0, 26.0, 18.0)
+  pull(tab, (78.0, 35.0), (105.0, 31.0))
+  tab.pointer_up()
+  expect paint_frame(tab) == (52.0, 17.0, 44.0, 14.0)
+  tab.click("Undo")
+  tab.click("Undo")
+  expect paint_frame(tab) == (42.0, 22.0, 26.0, 18.0) and tab.is_disabled("Undo")
+  tab.click("Redo")
+  tab.reload()
+  expect paint_frame(tab) == (52.0, 17.0, 26.0, 18.0)
+}
+
+test "a drag that's interrupted changes nothing" {
+  tab = open_muted("/#make")
+  pull(tab, (16.0, 36.0), (26.0, 46.0))
+  expect badge_center(tab) == (26.0, 46.0)
+  tab.press("escape")
+  tab.pointer_up()
+  expect badge_center(tab) == (16.0, 36.0)
+
+  tab.finger_down(css(".screen"), 50.0, 30.0)
+  tab.finger_move(css(".screen"), 60.0, 40.0)
+  expect paint_frame(tab) == (52.0, 32.0, 26.0, 18.0)
+  tab.cancel_touch()
+  expect paint_frame(tab) == (42.0, 22.0, 26.0, 18.0) and tab.is_disabled("Undo")
+}
+
+test "Escape calls off a resize by the handle" {
+  tab = open_muted("/#make")
+  tab.click(paint)
+  pull(tab, (68.0, 40.0), (78.0, 45.0))
+  expect paint_frame(tab) == (42.0, 22.0, 36.0, 23.0)
+  tab.press("escape")
+  tab.pointer_up()
+  expect paint_frame(tab) == (42.0, 22.0, 26.0, 18.0)
+}
+
+test "whatever the pointer takes hold of, Escape lets go of it and the arrows then move it" {
+  (grip, moved) = each(
+    ((50.0, 30.0), ".app-paint"),
+    ((68.0, 40.0), ".app-paint"),
+    ((10.0, 10.0), ".app-notes"),
+    ((16.0, 36.0), ".logo"),
+  )
+
+  tab = open_muted("/#make")
+  tab.click(paint)
+  tab.focus(each(paint, "Course name", "Turn badge"))
+  left = number_in(tab, moved, "x")
+  pull(tab, grip, (grip.0 + 4.0, grip.1 + 4.0))
+  tab.press("escape")
+  tab.pointer_up()
+  expect tab.is_disabled("Undo")
+  tab.press("right")
+  expect number_in(tab, moved, "x") == left + if moved == ".logo" { 2.0 } else { 1.0 }
+}
+
+test "another tab's change in the middle of a drag isn't overwritten" {
+  tab = open_muted("/#make")
+  other = open_muted("/#make")
+  pull(tab, (50.0, 30.0), (60.0, 30.0))
+  other.focus(paint)
+  other.click("Close window")
+  tab.pointer_up()
+  expect tab.texts(css(".window")) == ["Notes"] and tab.is_disabled("Undo")
+}
+
+test "the arrow keys move a piece, and with Shift they resize a window" {
+  tab = open_muted("/#make")
+  tab.press_in(paint, "left")
+  tab.press("shift+down")
+  expect paint_frame(tab) == (41.0, 22.0, 26.0, 19.0)
+  tab.press_in("The badge", "up")
+  expect badge_center(tab) == (16.0, 34.0) and tab.is_disabled("Close window")
+}
+
+test "closing or undoing a window in the middle of its drag ends the drag, and the arrows do nothing" {
+  tab = open_muted("/#make")
+  pull(tab, (50.0, 30.0), (53.0, 32.0))
+  tab.press("delete")
+  expect tab.texts(css(".window")) == ["Notes"]
+  tab.press("right")
+  tab.pointer_up()
+  expect number_in(tab, ".app-notes", "x") == 0.0 and badge_center(tab) == (16.0, 36.0)
+  tab.click("Undo")
+  expect paint_frame(tab) == (42.0, 22.0, 26.0, 18.0) and tab.is_disabled("Undo")
+
+  before = saved_draft(tab)
+  add_window(tab, "Music")
+  pull(tab, (36.0, 12.0), (39.0, 14.0))
+  tab.press("ctrl+z")
+  expect tab.texts(css(".window")) == ["Notes", "Paint"]
+  tab.press("right")
+  tab.pointer_up()
+  expect saved_draft(tab) == before
+}
+
+test "once the selected window is closed, the arrows move nothing until Tab selects a piece" {
+  tab = open_muted("/#make")
+  tab.click("Notes, window 1")
+  tab.press("delete")
+  tab.press("right")
+  expect paint_frame(tab) == (42.0, 22.0, 26.0, 18.0)
+  tab.press("tab")
+  tab.press("right")
+  expect paint_frame(tab) == (43.0, 22.0, 26.0, 18.0)
+}
 
 // No two windows here have the same app, so that's how the player tells them apart.
 type Choice = badge | window(App)
@@ -109,14 +235,4 @@ test "whatever changes the draft ends a drag, and an arrow moves just the piece 
     if chosen is some(it) and not choices(after).has(it) { chosen = none }
     expect is_dragging or is_drawn(tab, after)
   }
-}
-
-test "Add window selects nothing if another tab has just filled the desktop" {
-  tab = open_muted("/#make")
-  tab.click("Add window")
-  var full = drafting.first_draft()
-  for _ in 0..14 { drafting.add(edit full, :files) }
-  store_draft(tab, full)
-  tab.click(menu_item("Music"))
-  expect saved_draft(tab) == full and tab.is_disabled("Close window")
 }

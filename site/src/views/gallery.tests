@@ -1,6 +1,9 @@
 import test_tabs { BrowserTab, becomes_true, css, wait }
 import ../rules/catalog { levels }
-import ../helpers { badge_center, bounces, game_shown, gauge, heading, keep_slope, open_muted, play_until, store_library, win_first_screen }
+import ../helpers {
+  badge_center, bounces, game_shown, gauge, heading, keep_slope, open_muted, play_until,
+  store_library, win_first_screen,
+}
 
 with test_tabs
 
@@ -212,4 +215,10 @@ test "a patch does just what Play does if its own game is under way, and else op
       expect tab.has_text(css(".eyebrow"), if patch is "A" | "B" { "Custom" } else { "Screen" })
     }
   }
+}
+
+test "a saved course whose run doesn't solve it isn't listed" {
+  tab = open_muted("/#screens")
+  store_library(tab, courses: ["41.up_left-18-16-4..t10", "42.up_left-18-16-4..w10"])
+  expect tab.texts(css(".shelf h2")) == ["B"]
 }

@@ -1,7 +1,10 @@
 // Solving a draft, and keeping it then or later.
 import random
 import test_tabs { BrowserTab, css, wait }
-import ../helpers { add_window, badge_center, make_slope, move_badge, number_in, open_muted, win_in_none, win_in_three }
+import ../helpers {
+  add_window, badge_center, copied_link, make_slope, move_badge, number_in, open_muted, win_in_none,
+  win_in_three,
+}
 
 with test_tabs
 
@@ -237,4 +240,64 @@ test "whatever is done in whatever order, the editor offers the run that the pla
 
   expect shelf(tab)
     == kept.map(((title, win)) => "{title} Par {if win.bounces == 0 { 2 } else { 6 }}")
+}
+
+// From here, the badge goes straight into the bottom left corner.
+fn aim_at_corner(tab: BrowserTab) {
+  tab.click("Turn badge")
+  tab.focus("The badge")
+  for _ in 0..4 { tab.press("down") }
+}
+
+fn make_and_keep(tab: BrowserTab, name: Str) {
+  tab.type("Course name", name)
+  tab.click("Solve it")
+  tab.click("Start")
+  wait(1s)
+  tab.click("Keep course")
+}
+
+test "a course is kept only after it's solved, and a change has to be solved again" {
+  tab = open_muted("/#make")
+  tab.click("Solve it")
+  tab.click("Start")
+  wait(1s)
+  expect not tab.is_visible("Keep course") and not tab.is_visible("Show me")
+  tab.click("Edit")
+  aim_at_corner(tab)
+  make_and_keep(tab, "Sitter")
+  tab.click("Make")
+  tab.press_in("The badge", "up")
+  tab.click("Solve it")
+  expect not tab.is_visible("Keep course") and not tab.is_visible("Copy link")
+  tab.visit("/#screens")
+  expect tab.texts(css(".shelf li")) == ["Notes Paint Sitter Par 2"]
+  expect number_in(tab, ".shelf .logo", "y") == 38.0
+}
+
+test "a kept course opens in a friend's browser, where its run can be watched" {
+  tab = open_muted("/#make")
+  aim_at_corner(tab)
+  make_and_keep(tab, "Für <dich> #1")
+  tab.click("Copy link")
+  friend = open_muted(copied_link(tab), browser: "friend")
+  expect friend.texts(css("h1")) == ["Für <dich> #1"]
+  friend.click("Show me")
+  wait(1s)
+  expect badge_center(friend) == (6.0, 54.0)
+}
+
+test "a course can be deleted and brought back, and two tabs don't lose each other's" {
+  tab = open_muted("/#make")
+  other = open_muted("/#make")
+  aim_at_corner(tab)
+  make_and_keep(tab, "One")
+  make_and_keep(other, "Two")
+  tab.click("Screens")
+  tab.click("Delete One")
+  expect tab.texts(css(".shelf h2")) == ["Two"]
+  tab.click("Undo")
+  expect tab.texts(css(".shelf h2")) == ["Two", "One"]
+  tab.click("Edit a copy of One")
+  expect tab.value("Course name") == "One"
 }
