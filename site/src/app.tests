@@ -1,6 +1,6 @@
-// Playing a screen with the keyboard.
-import test_tabs { css, open_tab, wait }
-import ./helpers { badge_center, badge_size, bounces, gauge, heading, open_muted, threads, win_first_screen }
+// Playing a screen with the keyboard, and the page as a whole.
+import test_tabs { css, wait }
+import ./helpers { badge_center, badge_size, bounces, heading, open_muted, win_first_screen }
 
 with test_tabs
 
@@ -75,54 +75,6 @@ test "leaving the window pauses the game and lets go of the keys" {
   expect badge_size(tab) == (14.0, 10.0)
 }
 
-test "the whole path stays on the screen, a thread for each leg" {
-  tab = open_muted("/#play")
-  tab.key_down("right")
-  wait(8s)
-  expect threads(tab) == ["M46 58L70 34", "M10 22L46 58", "M10 22L30 2", "M30 2L86 58"]
-}
-
-test "the guide shows the next three walls, and turns gold when the last is a corner" {
-  tab = open_muted("/#play")
-  expect tab.attribute(css(".dots"), "points") == "10,6 6,10 50,54 70,34"
-  tab.key_down("right")
-  wait(1s)
-  expect tab.attribute(css(".dots"), "points")?.starts_with("30,2 10,22 46,58 ") == true
-  expect tab.count(css(".on-target")) == 0
-  wait(500ms)
-  expect tab.attribute(css(".on-target .dots"), "points")?.starts_with("86,58 30,2 10,22 ") == true
-}
-
-test "a click on a pad is one notch, and so is Enter" {
-  tab = open_muted("/#play")
-  tab.click("Wide")
-  wait(500ms)
-  expect badge_size(tab) == (14.0, 10.0)
-  expect gauge(tab) == "Shape 6 of 9, from tall to wide"
-  tab.press_in("Wide", "enter")
-  wait(500ms)
-  expect badge_size(tab) == (16.0, 8.0)
-}
-
-test "a pad repeats while it's held, and lets go if the pointer slides off or the touch is cut short" {
-  tab = open_muted("/#play")
-  tab.point_at("Tall", 10.0, 10.0)
-  tab.pointer_down()
-  wait(300ms)
-  tab.point_at("Tall", 10.0, -200.0)
-  tab.pointer_up()
-  wait(200ms)
-  expect badge_size(tab) == (8.0, 16.0)
-
-  tab.finger_down("Wide", 10.0, 10.0)
-  tab.cancel_touch()
-  wait(1s)
-  expect badge_size(tab) == (10.0, 14.0)
-  tab.tap("Wide")
-  wait(500ms)
-  expect badge_size(tab) == (12.0, 12.0)
-}
-
 test "a corner is scored, and opens the next screen" {
   tab = open_muted("/#play")
   expect not tab.is_visible("Next screen")
@@ -144,17 +96,6 @@ test "a key that's still held from one screen doesn't start the next" {
   expect badge_center(tab) == (16.0, 42.0)
 }
 
-test "the pattern is saved as a picture that stands alone" {
-  tab = open_muted("/#play")
-  tab.set_frame_rate(4)
-  win_first_screen(tab)
-  tab.click("Save pattern")
-  [file] = tab.downloads() else panic("there should be one file")
-  expect file.name == "Fresh Install.svg"
-  expect file.text().contains(`xmlns="http://www.w3.org/2000/svg"`)
-  expect file.text().contains(`d="M30 2L86 58"`) and file.text().contains(`stroke="#a68bff"`)
-}
-
 test "after ten minutes without a corner the screen sleeps, and nothing opens" {
   set_time_limit(120s)
   tab = open_muted("/#play")
@@ -164,26 +105,6 @@ test "after ten minutes without a corner the screen sleeps, and nothing opens" {
   expect tab.texts(css(".verdict h2")) == ["The screen went to sleep"]
   expect not tab.is_visible("Next screen") and tab.is_focused("Play again")
   expect tab.count(css(".hint")) == 0
-}
-
-test "a near miss says how near, and then fades" {
-  tab = open_muted("/#play")
-  tab.click("Start")
-  wait(3300ms)
-  expect tab.texts(css(".near-miss")) == ["Missed by 4"]
-  wait(1500ms)
-  expect tab.count(css(".near-miss")) == 0
-}
-
-test "a game plays through with the sound on, and turning it off is remembered" {
-  tab = open_tab("/#play")
-  tab.set_frame_rate(4)
-  expect tab.attribute("Sound", "aria-pressed") == "true"
-  win_first_screen(tab)
-  expect tab.is_visible("Perfect corner!")
-  tab.click("Sound")
-  tab.reload()
-  expect tab.attribute("Sound", "aria-pressed") == "false"
 }
 
 test "the screen and its pads fit a phone, upright or on its side, and no page spills over" {

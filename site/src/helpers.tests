@@ -98,6 +98,12 @@ pub fn play_until(tab: BrowserTab, bounces: Int) {
   wait(100ms)
 }
 
+pub fn start_and_rewind(tab: BrowserTab, bounces: Int) {
+  tab.click("Start")
+  play_until(tab, bounces: bounces)
+  tab.click("Rewind")
+}
+
 // Starts the game and taps out a run on the keyboard, each key in the middle of the tick before.
 pub fn tap_out(tab: BrowserTab, run: [Push]) {
   tab.click("Start")

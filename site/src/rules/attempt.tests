@@ -131,7 +131,8 @@ test "Rewind and Forward drop the aim, and aiming leaves Forward as it was" {
 type Ticks = Int where 0 <= it <= 40
 type Step = fly(Ticks, Push) | aim(Push) | rewind | forward
 
-// The ticket's words, done plainly. It keeps only moves, and plays them again for every question.
+// README.md's rules for rewinding and aiming, done plainly. It keeps only moves, and plays them
+// again for every question.
 data Model {
   moves: List<Push> = [],
   waiting: List<Push> = [],

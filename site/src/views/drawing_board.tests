@@ -1,9 +1,7 @@
 // Choosing pieces, and moving them by drags and arrows, even while the draft changes underneath.
 import random
 import test_tabs { BrowserTab, css }
-import ../helpers {
-  add_window, badge_center, frame_of, number_in, open_muted, saved_draft, store_draft,
-}
+import ../helpers { add_window, badge_center, frame_of, number_in, open_muted, saved_draft, store_draft }
 import ../rules/desktop { App }
 
 with test_tabs

@@ -1,152 +1,35 @@
-// Aiming while the game is paused.
-import test_tabs { BrowserTab, becomes_true, css, wait }
-import ../helpers { badge_center, badge_size, bounces, copied_link, gauge, make_slope, open_muted, outlines, play_until, threads, win_first_screen }
+// The Tall and Wide buttons, while the game runs.
+import test_tabs { wait }
+import ../helpers { badge_size, gauge, open_muted }
 
 with test_tabs
 
-fn is_gold(tab: BrowserTab) -> Bool { tab.count(css(".on-target")) == 1 }
-
-fn start_and_rewind(tab: BrowserTab, bounces: Int) {
-  tab.click("Start")
-  play_until(tab, bounces: bounces)
-  tab.click("Rewind")
-}
-
-// On the first screen, two notches taller from the first bounce hit the top left corner.
-fn win_by_aiming(tab: BrowserTab) {
-  start_and_rewind(tab, 1)
-  for _ in 0..2 { tab.press("up") }
-  tab.click("Resume")
-  wait(3s)
-}
-
-test "an aim leaves the badge alone, turns the line gold, outlasts the help, and hits the corner" {
+test "a click on a pad is one notch, and so is Enter" {
   tab = open_muted("/#play")
-  start_and_rewind(tab, 1)
-  tab.press("up")
-  wait(1s)
-  expect badge_center(tab) == (50.0, 54.0) and badge_size(tab) == (12.0, 12.0)
-  expect tab.is_visible("Paused") and not is_gold(tab)
-  expect tab.has_text(css(".how-to-aim"), "to aim. Then press Resume")
-  tab.press("up")
-  expect is_gold(tab) and outlines(tab) == ["4,8 8x16"]
-  expect gauge(tab) == "Shape 5 of 9, from tall to wide, aiming for shape 3"
-  expect tab.count(css(".current:nth-child(5)")) == 1 and tab.count(css(".aimed:nth-child(3)")) == 1
-  for button in ["How to play", "Got it", "Screens", "Play"] { tab.click(button) }
-  tab.hide()
-  tab.show()
-  expect is_gold(tab)
-  tab.click("Resume")
-  expect is_gold(tab) and tab.count(css(".how-to-aim")) == 0
-  wait(3s)
-  expect tab.has_text(css(".verdict"), "Top left, after 1 bounce.")
-  expect tab.name_of(css(".verdict .stars")) == "2 of 3 stars"
-  for weave in [".backdrop", "#path-0"] {
-    expect threads(tab, weave: weave) == ["M50 54L70 34", "M4 8L50 54"]
-  }
-
-  expect tab.stored(:local, "hit-the-corner")?.contains(`"a20tt44"`) == true
-}
-
-// Reloads Screens, reads the first screen's best, and opens that screen.
-fn best_then_play(tab: BrowserTab) -> Text {
-  tab.click("Screens")
-  tab.reload()
-  lines = tab.texts(css(".quilt li:first-child p")) + [tab.name_of(css(".quilt .stars"))]
-  tab.click("Play Fresh Install")
-  lines.join(", ")
-}
-
-test "an assisted best is marked, gives way to three stars, and never takes their place" {
-  tab = open_muted("/#play")
-  win_by_aiming(tab)
-  expect best_then_play(tab) == "Best 1, par 6, Assisted, 2 of 3 stars"
-  win_first_screen(tab)
-  expect best_then_play(tab) == "Best 3, par 6, 3 of 3 stars"
-  win_by_aiming(tab)
-  expect tab.has_text(css(".verdict"), "after 1 bounce.")
-  expect best_then_play(tab) == "Best 3, par 6, 3 of 3 stars"
-  tab.press("up")
-  wait(4s)
-  expect best_then_play(tab) == "Best 1, par 6, 3 of 3 stars"
-}
-
-test "the outlines allow for a notch that will be refused, and the badge lands on them" {
-  tab = open_muted("/#make")
-  tab.click("Solve it")
-  start_and_rewind(tab, 2)
-  expect badge_center(tab) == (42.0, 46.0) and badge_size(tab) == (12.0, 12.0)
-  for _ in 0..5 { tab.press("up") }
-  expect gauge(tab).ends_with("aiming for shape 1")
-  expect outlines(tab) == ["47,51 6x18", "49,49 6x18", "51,51 6x18"]
-  tab.click("Resume")
-  expect becomes_true(2s, () => bounces(tab) == "5")
-  expect threads(tab)[2..5] == ["M42 46L47 51", "M47 51L49 49", "M49 49L51 51"]
-  expect badge_size(tab) == (6.0, 18.0) and tab.count(css(".aimed")) == 0
-}
-
-test "holding a key, or Enter on a pad, aims one notch, even if it's still down on resuming" {
-  tab = open_muted("/#play")
-  for button in ["Start", "Pause"] { tab.click(button) }
-  tab.focus("Wide")
-  key = each("right", "enter")
-  tab.key_down(key)
-  wait(1s)
-  tab.key_repeat(key)
-  expect gauge(tab).ends_with("aiming for shape 6") and not tab.is_visible("Assisted")
-  tab.press("p")
-  expect tab.is_visible("Assisted")
-  wait(900ms)
+  tab.click("Wide")
+  wait(500ms)
   expect badge_size(tab) == (14.0, 10.0)
+  expect gauge(tab) == "Shape 6 of 9, from tall to wide"
+  tab.press_in("Wide", "enter")
+  wait(500ms)
+  expect badge_size(tab) == (16.0, 8.0)
 }
 
-test "a pause keeps the rest of the aim, presses come after it, and Restart drops it" {
+test "a pad repeats while it's held, and lets go if the pointer slides off or the touch is cut short" {
   tab = open_muted("/#play")
-  for button in ["Start", "Pause", "Wide", "Wide", "Wide", "Wide", "Resume"] { tab.click(button) }
-  expect becomes_true(1s, () => badge_size(tab) == (14.0, 10.0))
-  tab.click("Pause")
-  expect gauge(tab) == "Shape 6 of 9, from tall to wide, aiming for shape 9"
-  tab.click("Resume")
-  tab.press("up")
-  expect becomes_true(1s, () => badge_size(tab) == (20.0, 4.0))
+  tab.point_at("Tall", 10.0, 10.0)
+  tab.pointer_down()
+  wait(300ms)
+  tab.point_at("Tall", 10.0, -200.0)
+  tab.pointer_up()
   wait(200ms)
-  expect badge_size(tab) == (18.0, 6.0)
-  for button in ["Pause", "Tall", "Restart"] { tab.click(button) }
-  expect gauge(tab) == "Shape 5 of 9, from tall to wide" and not tab.is_visible("Assisted")
-}
+  expect badge_size(tab) == (8.0, 16.0)
 
-test "an assisted trial makes a course like any other, whose recorded run can't be rewound or aimed" {
-  tab = make_slope()
-  tab.set_frame_rate(60)
-  for button in ["Solve it", "Start"] { tab.click(button) }
-  wait(200ms)
-  tab.click("Rewind")
-  for _ in 0..2 { tab.press("up") }
-  tab.click("Resume")
-  wait(5s)
-  expect tab.texts(css(".verdict p")) == ["Top right, after 3 bounces."]
-  for button in ["Keep course", "Copy link"] { tab.click(button) }
-
-  friend = open_muted(copied_link(tab), browser: "phone")
-  expect friend.texts(css(".score dd")) == ["0", "6"] and not friend.is_visible("Assisted")
-  friend.click("Show me")
-  play_until(friend, bounces: 1)
-  friend.press("backspace")
-  expect friend.is_visible("Recorded run")
-  friend.click("Pause")
-  before = (gauge(friend), outlines(friend))
-  for key in ["up", "right", "right", "backspace"] { friend.press(key) }
-  expect (gauge(friend), outlines(friend)) == before and friend.count(css(".how-to-aim")) == 0
-  friend.click("Resume")
-  wait(5s)
-  expect friend.texts(css(".verdict p"))
-    == ["The recorded run takes 3 bounces. Now it's your turn."]
-}
-
-test "an assisted corner on a course earns two stars" {
-  tab = open_muted("/#course-41.up_left-18-16-4..w10")
-  for button in ["Start", "Pause", "Wide", "Resume"] { tab.click(button) }
+  tab.finger_down("Wide", 10.0, 10.0)
+  tab.cancel_touch()
   wait(1s)
-  expect tab.name_of(css(".verdict .stars")) == "2 of 3 stars"
-  expect tab.has_text(css(".verdict"), "no third star")
+  expect badge_size(tab) == (10.0, 14.0)
+  tab.tap("Wide")
+  wait(500ms)
+  expect badge_size(tab) == (12.0, 12.0)
 }

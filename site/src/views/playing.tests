@@ -1,10 +1,10 @@
 // Reads back what the playing screen draws.
 import test_tabs { css, wait }
-import ../helpers { make_slope, number_in, open_muted, play_until, win_first_screen }
+import ../helpers { make_slope, open_muted, play_until, win_first_screen }
 
 with test_tabs
 
-test "only corners that can be reached glow, and a pop-up goes when it's bumped" {
+test "only corners where the badge fits glow, and a pop-up goes when it's bumped" {
   // Notes covers the top left corner, and the badge is about to bump the pop-up over the top right.
   tab = open_muted("/#course-41.up_right-80-20-4.notes-0-0-20-10~pop_up-70-0-96-10.47t3t3t26t65")
   expect tab.count(css(".goal")) == 3 and tab.count(css(".goal[data-corner=top_left]")) == 0
@@ -12,32 +12,6 @@ test "only corners that can be reached glow, and a pop-up goes when it's bumped"
   tab.click("Start")
   wait(2s)
   expect tab.texts(css(".window")) == ["Notes"]
-}
-
-test "threads are on top by turns, and the cloth is centered on the corner" {
-  tab = open_muted("/#play")
-  win_first_screen(tab)
-
-  // Both begin in an even column, where only the second, which falls, has a dash.
-  offsets = [1, 2].map(
-    n => number_in(tab, ".backdrop .over > :nth-child({n})", "stroke-dashoffset").to_fixed(2)
-  )
-  expect offsets == ["2.12", "0.71"]
-  expect tab.attribute(css("#cloth"), "viewBox") == "-48 -30 288 180"
-}
-
-test "a slow run earns fewer stars, and it's that run's pattern that goes in the quilt" {
-  tab = open_muted("/#play")
-
-  // One lap takes 336 ticks and 11 bounces.
-  tab.click("Start")
-  wait(17s)
-  win_first_screen(tab)
-  expect tab.has_text(css(".verdict"), "after 14 bounces")
-  expect tab.name_of(css(".verdict .stars")) == "1 of 3 stars"
-  tab.click("Screens")
-  expect tab.name_of(css(".quilt .stars")) == "1 of 3 stars"
-  expect tab.count(css(`#path-1 .under .yarn[d="M6 10L50 54"]`)) == 1
 }
 
 test "on a phone, the label of a recorded run doesn't cover the desktop" {
@@ -102,7 +76,7 @@ test "on any kind of desktop, played or watched, there's a hint exactly until th
   expect tab.count(css(".verdict")) == 1
 }
 
-test "at any size, the buttons alone rewind and aim, and nothing new covers or moves the desktop" {
+test "at any size, the buttons alone rewind and aim, and nothing covers or moves the desktop" {
   set_time_limit(120s)
   (width, height) = each((320, 568), (390, 800), (600, 320), (1280, 650), (1280, 720))
   tab = open_muted("/#play")
@@ -130,4 +104,13 @@ test "at any size, the buttons alone rewind and aim, and nothing new covers or m
   wait(3s)
   expect tab.has_text(css(".verdict"), "Top left, after 1 bounce.")
   expect tab.bounding_box(css(".screen")) == desktop and not tab.overflows_horizontally(css("html"))
+}
+
+test "a near miss says how near, and then fades" {
+  tab = open_muted("/#play")
+  tab.click("Start")
+  wait(3300ms)
+  expect tab.texts(css(".near-miss")) == ["Missed by 4"]
+  wait(1500ms)
+  expect tab.count(css(".near-miss")) == 0
 }

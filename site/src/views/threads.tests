@@ -5,9 +5,16 @@ import ../rules/catalog { levels }
 import ../rules/course_text
 import ../rules/desktop { Desktop }
 import ../rules/flight { Flight }
-import ../helpers { open_muted }
+import ../helpers { open_muted, threads }
 
 with test_tabs
+
+test "the whole path stays on the screen, a thread for each leg" {
+  tab = open_muted("/#play")
+  tab.key_down("right")
+  wait(8s)
+  expect threads(tab) == ["M46 58L70 34", "M10 22L46 58", "M10 22L30 2", "M30 2L86 58"]
+}
 
 // A step along a diagonal, named by twice its middle so that its direction doesn't matter.
 type Step = (Int, Int)
