@@ -5,6 +5,9 @@ import ./rules/badge { Push }
 import ./rules/catalog { levels }
 import ./rules/desktop { Desktop }
 
+// A course named Gift, with the first screen's desktop and recorded run, as the text of its link.
+pub const gift = "47696674.down_left-70-34-4..5w3w3w3w118"
+
 pub fn number_in(tab: BrowserTab, selector: Str, attribute: Str) -> F64 {
   text = tab.attribute(css(selector), attribute) else panic("{selector} has no {attribute}")
   text.to_float() else panic("{text} isn't a number")
@@ -152,6 +155,11 @@ pub fn saved_draft(tab: BrowserTab) -> Desktop {
 // Saves a draft as another tab would.
 pub fn store_draft(tab: BrowserTab, draft: Desktop) {
   tab.store(:local, draft_key, json.encode(draft))
+}
+
+// The name of the piece that's selected in the editor.
+pub fn selected(tab: BrowserTab) -> Text? {
+  if tab.count(css(".selected")) == 0 { none } else { tab.name_of(css(".selected")) }
 }
 
 pub fn menu_item(title: Str) -> Text { css("[role=menuitem]", text: title) }

@@ -1,6 +1,8 @@
 // Undo and Redo, and replacing the draft with a copy of a course.
 import test_tabs { BrowserTab, css }
-import ../helpers { add_window, keep_slope, open_muted, saved_draft, store_library }
+import ../helpers {
+  add_window, badge_center, keep_slope, open_muted, saved_draft, selected, store_library,
+}
 
 with test_tabs
 
@@ -112,4 +114,27 @@ test "Undo brings back a replaced draft after 1,200 steps, and the question says
   for _ in 0..1201 { tab.press("ctrl+z") }
   expect saved_draft(tab) == replaced and tab.texts(css(".window")) == ["Notes", "Paint", "Music"]
   expect question.contains("until you close or reload this page, or edit in another tab.")
+}
+
+test "Edit a copy of the very draft asks nothing, selects nothing, and is no step to undo" {
+  tab = keep_slope()
+  tab.click("Make")
+  tab.reload()
+  tab.click("Paint, window 2")
+  expect selected(tab) == "Paint, window 2"
+  for button in ["Screens", "Edit a copy of My Desktop"] { tab.click(button) }
+  expect tab.address() == "/#make" and not tab.is_visible("Replace your draft?")
+  expect badge_center(tab) == (80.0, 44.0) and selected(tab) is none and tab.is_disabled("Undo")
+}
+
+test "a new name from another tab ends Undo, and leaves the badge selected" {
+  tab = open_muted("/#make")
+  tab.click("The badge")
+  tab.press("up")
+  expect tab.is_enabled("Undo")
+  open_muted("/#make").type("Course name", "Mine")
+  expect tab.value("Course name") == "Mine" and tab.is_disabled("Undo")
+  expect selected(tab) == "The badge"
+  tab.press("up")
+  expect badge_center(tab) == (16.0, 32.0)
 }

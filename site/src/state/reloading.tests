@@ -1,7 +1,10 @@
 // What a reload comes back to: the game that was under way, or else its desktop.
 import test_tabs { BrowserTab, becomes_true, css, role, wait }
 import ../rules/catalog { levels }
-import ../helpers { badge_center, badge_size, bounces, copied_link, game_shown, heading, make_slope, move_badge, open_muted, outlines, play_until, store_library, threads, win_first_screen }
+import ../helpers {
+  badge_center, badge_size, bounces, copied_link, game_shown, gift, heading, make_slope, move_badge,
+  open_muted, outlines, play_until, store_library, threads, win_first_screen,
+}
 
 with test_tabs
 
@@ -412,4 +415,33 @@ test "if the browser runs out of room, a reload never goes back to a desktop tha
     expect heading(tab) != left
     tab.set_storage_full(false)
   }
+}
+
+// The keys and the JSON are spelled out, since tabs that are open now hold just these.
+test "a game or a bookmark that an earlier version of the page saved still comes back" {
+  tab = open_muted("/#play")
+  tab.store(
+    :session,
+    "hit-the-corner-game",
+    `{"stage":{"level":0},"run":"70","is_assisted":false,"pacer":{"progress":0}}`,
+  )
+  tab.reload()
+  expect heading(tab) == first_screen and is_paused(tab) and not tab.is_visible("Assisted")
+  expect game_shown(tab).moment() == (12.0, 8.0, "3")
+
+  on_gift =
+    `{"stage":{"other":{"course":"GIFT"}},"run":"20","is_assisted":true,"pacer":{"progress":0}}`
+  tab.store(:session, "hit-the-corner-game", on_gift.replace("GIFT", gift))
+  tab.reload()
+  expect heading(tab) == "Custom course Gift" and is_paused(tab) and tab.is_visible("Assisted")
+  expect game_shown(tab).moment() == (50.0, 54.0, "1")
+
+  tab.click("Restart")
+  tab.store(:session, "hit-the-corner-playing", `{"course":"GIFT"}`.replace("GIFT", gift))
+  tab.reload()
+  expect is_waiting_on(tab, "Custom course Gift") and badge_center(tab) == (70.0, 34.0)
+
+  tab.store(:session, "hit-the-corner-playing", "null")
+  tab.reload()
+  expect is_waiting_on(tab, first_screen)
 }

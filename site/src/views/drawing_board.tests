@@ -1,7 +1,10 @@
 // Choosing pieces, and moving them by drags and arrows, even while the draft changes underneath.
 import random
 import test_tabs { BrowserTab, css }
-import ../helpers { add_window, badge_center, frame_of, number_in, open_muted, saved_draft, store_draft }
+import ../helpers {
+  add_window, badge_center, badge_size, frame_of, number_in, open_muted, saved_draft, selected,
+  store_draft,
+}
 import ../rules/desktop { App }
 
 with test_tabs
@@ -96,6 +99,24 @@ test "the arrow keys move a piece, and with Shift they resize a window" {
   expect paint_frame(tab) == (41.0, 22.0, 26.0, 19.0)
   tab.press_in("The badge", "up")
   expect badge_center(tab) == (16.0, 34.0) and tab.is_disabled("Close window")
+}
+
+test "the bare desktop selects nothing, and no key resizes or deletes the badge" {
+  tab = open_muted("/#make")
+  tab.click(paint)
+  tab.point_at(css(".screen"), 80.0, 50.0)
+  tab.pointer_down()
+  tab.pointer_up()
+  for key in ["right", "delete"] { tab.press(key) }
+  expect selected(tab) is none and is_drawn(tab, drafting.first_draft())
+  expect tab.is_disabled("Close window") and tab.is_disabled("Undo")
+
+  tab.click("The badge")
+  tab.press("shift+right")
+  expect badge_center(tab) == (18.0, 36.0) and badge_size(tab) == (12.0, 12.0)
+  moved = saved_draft(tab)
+  for key in ["ctrl+right", "delete"] { tab.press(key) }
+  expect saved_draft(tab) == moved and is_drawn(tab, moved)
 }
 
 test "closing or undoing a window in the middle of its drag ends the drag, and the arrows do nothing" {

@@ -1,6 +1,6 @@
 // The editor's buttons, and what it says about a draft.
 import test_tabs { css }
-import ../helpers { add_window, menu_item, open_muted, saved_draft, store_draft }
+import ../helpers { add_window, menu_item, open_muted, saved_draft, selected, store_draft }
 
 with test_tabs
 
@@ -25,6 +25,17 @@ test "a draft can't be tried until it's fit to play, and the page says why" {
   tab.focus("The badge")
   for _ in 0..10 { tab.press("right") }
   expect tab.has_text(css(".problem"), "no room") and tab.is_disabled("Solve it")
+}
+
+test "new windows fill the free places and then the middle, until there are sixteen" {
+  tab = open_muted("/#make")
+  for _ in 0..14 { add_window(tab, "Files") }
+  free: List<(Int, Int)> = [(26, 6), (48, 6), (70, 6), (70, 24), (26, 42), (48, 42), (70, 42)]
+  expect saved_draft(tab).windows[2..].map(it => (it.frame.left, it.frame.top))
+    == free + List.filled(7, (38, 24))
+  expect selected(tab) == "Files, window 16" and tab.is_disabled("Add window")
+  tab.click("Close window")
+  expect tab.is_enabled("Add window") and selected(tab) is none
 }
 
 test "Add window selects nothing if another tab has just filled the desktop" {

@@ -49,3 +49,20 @@ test "Space pauses after a click on Restart, and doesn't restart again" {
   tab.press("space")
   expect tab.is_visible("Paused") and bounces(tab) == "1"
 }
+
+test "Watch again plays the recorded run from its start, and My turn then waits with nothing earned" {
+  tab = open_muted("/#play")
+  for button in ["Show me", "Watch again"] {
+    tab.click(button)
+    expect tab.is_visible("Recorded run") and badge_center(tab) == (70.0, 34.0)
+    expect bounces(tab) == "0"
+    wait(8s)
+    expect tab.has_text(css(".verdict"), "The recorded run takes 3 bounces.")
+  }
+
+  tab.click("My turn")
+  wait(1s)
+  expect badge_center(tab) == (70.0, 34.0) and tab.is_visible("Start")
+  tab.click("Screens")
+  expect tab.is_visible("0 of 12 corners hit")
+}
