@@ -275,5 +275,5 @@ It uses Stet's look, icons, dialog, toasts, menus, tooltips, shortcuts and undo.
 since its three sections are links that Back should follow. It also leaves out extra/sortable and
 extra/gestures, which reorder lists and pan canvases, since the editor places things on a fixed
 grid. Rewind doesn't use undo, which would keep a whole copy of the game for each bounce. It replays
-the run instead. The game under way isn't kept in a storage slot, which couldn't remove an older
-save when there's no room for the latest.
+the run instead. A tab's game and bookmark are written straight to storage, since a slot leaves an
+older save in place when there's no room for the latest.

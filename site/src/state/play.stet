@@ -1,32 +1,21 @@
 // The game that's on the screen, and the loop that drives it.
-import storage
 import ../rules/attempt { Attempt }
 import ../rules/badge { Push }
-import ../rules/bookmark { Bookmark }
 import ../rules/controls { Controls }
 import ../rules/course { Course }
 import ../rules/inventor
 import ../rules/pacer { Pacer }
-import ../rules/progress
-import ../rules/saved_game
 import ../rules/sparks { sparks_of }
 import ../rules/stage { Stage }
 import ./effects
 import ./library
 import ./place
-import ./sound
 import ./reloading
+import ./sound
 
 pub type Phase = ready | running | paused | over
 
-// Each tab has its own, since each has its own game.
-const bookmark_key = "hit-the-corner-playing"
-live saved = storage.slot<Bookmark?>(bookmark_key, none, area: :session, shows_notice: false)
-
-var reloaded = reloading.load()
-
-var attempt = @reloaded?.attempt
-  else Attempt(reloaded_stage() else :level(progress.first_unsolved(library.bests)))
+pub var attempt = reloading.opening.attempt
 
 pub live stage = @attempt.stage
 pub live game = @attempt.game
@@ -39,55 +28,11 @@ pub live aim = @attempt.aim()
 pub live solved = @attempt.solved()
 pub live next_stage = @attempt.next_stage()
 pub live course = @stage.course()
-pub var phase = if @reloaded is none { Phase.ready } else { Phase.paused }
+pub var phase = reloading.opening.phase
 pub var controls = Controls()
-pub var pacer = @reloaded?.pacer else Pacer()
+pub var pacer = reloading.opening.pacer
 
-// A running game is saved on each tick, and not on each frame.
-live under_way = match @phase {
-  :running => saved_game.of(@attempt, Pacer())
-  :paused => saved_game.of(@attempt, @pacer)
-  :ready | :over => none
-}
-
-// A phone may throw the tab away with no warning, so saving can't wait for the page to be left.
-// This also drops a saved game that the page didn't come back to.
-task save_game {
-  restart on @under_way
-
-  reloading.save(@under_way)
-}
-
-fn reloaded_stage() -> Stage? {
-  if place.current != :play or place.linked_course is not none { return none }
-  (try @saved.value).stage()
-}
-
-// This page's own bookmark, whatever the slot has been given since. One that the page didn't come
-// back to is out of date.
-var marked: Bookmark? = if @attempt.stage is :level(_) { none } else { @saved.value }
-
-task save_bookmark {
-  restart on @marked
-
-  write_bookmark()
-}
-
-// If there's no room, the last one has to go too, or a reload would go back to its desktop.
-fn write_bookmark() {
-  @saved.set(@marked)
-  if @saved.has_failed { _ = Storage.set(:session, bookmark_key, none) }
-}
-
-// Back and Forward can bring this page back as it was left, after another copy of it has been
-// loaded in this tab and has saved over both the game and the bookmark.
-task save_on_return {
-  loop {
-    await Window.wait_for(["pageshow"])
-    reloading.save(@under_way)
-    write_bookmark()
-  }
-}
+pub live is_under_way = @phase is :running | :paused and not @is_watching and not @game.is_over()
 
 pub fn open(to_play: Stage) {
   begin(Attempt(to_play))
@@ -96,11 +41,11 @@ pub fn open(to_play: Stage) {
 
 // The patch of the game that's under way leads back to it.
 pub fn open_patch(patch: Stage) {
-  if @under_way is not none and @stage.has_same_patch_as(patch) { show() } else { open(patch) }
+  if @is_under_way and @stage.has_same_patch_as(patch) { show() } else { open(patch) }
 }
 
 fn show() {
-  @marked = bookmark.of(@stage)
+  reloading.mark(@stage)
   place.go(:play)
 }
 
@@ -108,7 +53,7 @@ fn show() {
 pub fn open_linked(linked: Course) {
   if @stage == :custom(linked) { return }
   begin(Attempt(:custom(linked)))
-  @marked = none
+  reloading.unmark()
 }
 
 // Each attempt gets a frame of its own, so that the page keeps drawing.

@@ -147,7 +147,7 @@ test "each tab comes back to its own game, and nonsense in its place is passed o
   left = [game_shown(tab), game_shown(other)]
   for it in [tab, other] { it.reload() }
   expect [game_shown(tab), game_shown(other)] == left and is_paused(tab) and is_paused(other)
-  tab.store(:session, key, "nonsense")
+  tab.store(:session, game_key, "nonsense")
   tab.reload()
   expect is_waiting_on(tab, first_screen)
   expect tab.screen() == open_muted("/#play", browser: "new").screen()
@@ -271,7 +271,7 @@ test "a trial whose saved game is damaged waits at its start" {
   tab = make_slope()
   tab.click("Solve it")
   for button in ["Start", "Pause"] { tab.click(button) }
-  saved = tab.stored(:session, key) else panic("nothing is saved")
+  saved = tab.stored(:session, game_key) else panic("nothing is saved")
   for damaged in [
     "",
     saved.first_bytes(saved.size - 1),
@@ -280,12 +280,12 @@ test "a trial whose saved game is damaged waits at its start" {
     saved.replace(`"is_assisted":false,`, ""),
     saved.replace(`"progress":0`, `"progress":7`),
   ] {
-    tab.store(:session, key, damaged)
+    tab.store(:session, game_key, damaged)
     tab.reload()
     expect is_waiting_on(tab, "Trial run My Desktop") and tab.count(role(:alert)) == 0
   }
 
-  tab.store(:session, key, saved)
+  tab.store(:session, game_key, saved)
   tab.reload()
   expect is_paused(tab)
 }
@@ -414,6 +414,16 @@ test "if the browser runs out of room, a reload never goes back to a desktop tha
     tab.reload()
     expect heading(tab) != left
     tab.set_storage_full(false)
+  }
+}
+
+test "a bookmark that was saved before the browser ran out of room outlasts one reload after another" {
+  tab = make_slope()
+  tab.click("Solve it")
+  tab.set_storage_full(true)
+  for _ in 0..2 {
+    tab.reload()
+    expect is_waiting_on(tab, "Trial run My Desktop")
   }
 }
 
