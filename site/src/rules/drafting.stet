@@ -3,11 +3,29 @@
 import ./badge { Badge, Heading }
 import ./course { Course }
 import ./desktop {
-  App, Desktop, is_clear, is_fit_name, is_open, max_windows, min_window_side, window,
+  App, AppWindow, Desktop, is_clear, is_fit_name, is_open, max_windows, min_window_side, window,
 }
 import ./geometry { Corner, Rect, screen_height, screen_width }
 
-pub type Piece = badge | window(Int)
+// A window's place in the list changes when an earlier one is closed, but its id doesn't.
+pub data DraftWindow { key id: Int, window: AppWindow }
+pub type Piece = badge | window(id: Int)
+
+// A desktop as the editor holds it.
+pub type Draft {
+  pub name: Text,
+  pub readonly start: Badge,
+  pub readonly windows: List<DraftWindow>,
+  next_id: Int,
+  // How many times another desktop has taken the place of the whole draft.
+  replacements: Int,
+}
+  claim @windows.size <= max_windows
+  // No two windows share an id, and a new window gets none of theirs.
+  claim every i in 0..@windows.size {
+    every j in 0..i { @windows[j].id < @windows[i].id }
+  }
+  claim every it in @windows { it.id < @next_id }
 
 // A diagonal step keeps x + y even or odd, and the corners are all even. So the badge starts on
 // even lines, or it could never reach one.
@@ -39,33 +57,80 @@ pub fn is_spare(draft: Desktop, remembered: Course?, kept: [Course]) -> Bool {
   draft == first_draft() or kept.any(course => course.desktop == draft)
 }
 
-// Where a piece is, once the windows' ids have gone from `before` to `after`.
-pub fn follow(piece: Piece, before: [Int], after: [Int]) -> Piece? {
-  require piece is not :window(index) or 0 <= index < before.size
+pub fn Draft.new(desktop: Desktop) -> Draft {
+  Draft {
+    name: desktop.name,
+    start: desktop.start,
+    windows: with_ids(desktop.windows, 0),
+    next_id: desktop.windows.size,
+    replacements: 0,
+  }
+}
 
+fn with_ids(windows: [AppWindow], first_id: Int) -> List<DraftWindow> {
+  List.filled_by(windows.size, i => DraftWindow { id: first_id + i, window: windows[i] })
+}
+
+pub fn Draft.desktop(self) -> Desktop {
+  Desktop { name: @name, start: @start, windows: @windows.map(it => it.window) }
+}
+
+pub fn Draft.index_of(self, id: Int) -> Int? { @windows.find_where(it => it.id == id) }
+
+// What's left of a selection once the draft has become this one.
+pub fn Draft.still_there(self, piece: Piece) -> Piece? {
   // A selection never passes to another piece, and is lost only with its window.
-  claim match (piece, result) {
-    (:badge, now) => now == :badge
-    (:window(was), some(:window(now))) => after.get(now) == before[was]
-    (:window(was), now) => now is none and not after.has(before[was])
+  claim result is none or result == piece
+  claim (result is none) == (piece is :window(id) and not any it in @windows { it.id == id })
+
+  if piece is :window(id) and @index_of(id) is none { none } else { piece }
+}
+
+// None of the other desktop's windows is taken for one that was here.
+pub fn Draft.replace_with(edit self, other: Desktop) {
+  claim every it in @windows {
+    every was in old @windows { it.id != was.id }
   }
 
-  :window(was) = piece else return :badge
-  :window(try after.find(before[was]))
+  self = Draft {
+    name: other.name,
+    start: other.start,
+    windows: with_ids(other.windows, @next_id),
+    next_id: @next_id + other.windows.size,
+    replacements: @replacements + 1,
+  }
+}
+
+// For Undo and Redo. A draft keeps the name that was last typed for it, so the name changes only on
+// going past a replacement.
+pub fn Draft.carry_name_from(edit self, left: Draft) {
+  if @replacements == left.replacements { @name = left.name }
+}
+
+// Each window has the id that it had, and no other piece has changed.
+spec fn changes_only(piece: Piece, before: Draft, after: Draft) -> Bool {
+  (piece == :badge or after.start == before.start)
+    and after.windows.size == before.windows.size
+    and every i, was in before.windows {
+      after.windows[i].id == was.id and (piece == :window(was.id) or after.windows[i] == was)
+    }
 }
 
 // The piece stops at the screen's edge.
-pub fn move(edit draft: Desktop, piece: Piece, dx: Int, dy: Int) {
+pub fn Draft.move(edit self, piece: Piece, dx: Int, dy: Int) {
+  claim changes_only(piece, old self, self)
+
   match piece {
-    :window(index) => {
-      frame = draft.windows[index].frame
+    :window(id) => {
+      index = @index_of(id) else panic("the window is in the draft")
+      frame = @windows[index].window.frame
       (across, down) = within_screen(frame, dx, dy)
-      draft.windows[index].frame = frame.shifted(across, down)
+      @windows[index].window.frame = frame.shifted(across, down)
     }
     :badge => {
-      (across, down) = within_screen(draft.start.outline(), dx, dy)
-      draft.start.x += across - across % badge_spacing
-      draft.start.y += down - down % badge_spacing
+      (across, down) = within_screen(@start.outline(), dx, dy)
+      @start.x += across - across % badge_spacing
+      @start.y += down - down % badge_spacing
     }
   }
 }
@@ -78,19 +143,31 @@ fn within_screen(rect: Rect, dx: Int, dy: Int) -> (Int, Int) {
 }
 
 // Moves a window's bottom right corner.
-pub fn resize(edit draft: Desktop, index: Int, dx: Int, dy: Int) {
-  frame = draft.windows[index].frame
-  draft.windows[index].frame = Rect {
+pub fn Draft.resize(edit self, id: Int, dx: Int, dy: Int) {
+  claim changes_only(:window(id), old self, self)
+
+  index = @index_of(id) else panic("the window is in the draft")
+  frame = @windows[index].window.frame
+  @windows[index].window.frame = Rect {
     ..frame,
     right: (frame.right + dx).clamp(frame.left + min_window_side, screen_width),
     bottom: (frame.bottom + dy).clamp(frame.top + min_window_side, screen_height),
   }
 }
 
-// The window goes in the first free place, or in the middle if there's none.
-pub fn add(edit draft: Desktop, app: App) {
-  if draft.windows.size == max_windows { return }
+// Gives the new window, or none if the desktop is full.
+pub fn Draft.add(edit self, app: App) -> Piece? {
+  claim @windows[..old @windows.size] == old @windows
 
+  if @windows.size == max_windows { return none }
+  id = @next_id
+  @windows.push(DraftWindow { id, window: new_window(@desktop(), app) })
+  @next_id += 1
+  :window(id)
+}
+
+// The window goes in the first free place, or in the middle if there's none.
+fn new_window(draft: Desktop, app: App) -> AppWindow {
   var added = window(app, 38, 24, 20, 12)
   for place in reverse 0..12 {
     other = window(app, 4 + place % 4 * 22, 6 + place / 4 * 18, 20, 12)
@@ -99,11 +176,17 @@ pub fn add(edit draft: Desktop, app: App) {
     }
   }
 
-  draft.windows.push(added)
+  added
 }
 
-pub fn turn_badge(edit draft: Desktop) {
-  draft.start.heading = Heading.all[(Int(draft.start.heading) + 1) % Heading.all.size]
+pub fn Draft.close(edit self, id: Int) {
+  claim every it: DraftWindow { @windows.has(it) == ((old @windows).has(it) and it.id != id) }
+
+  if @index_of(id) is some(index) { _ = @windows.remove(index) }
+}
+
+pub fn Draft.turn_badge(edit self) {
+  @start.heading = Heading.all[(Int(@start.heading) + 1) % Heading.all.size]
 }
 
 pub table Problem | advice: Str {

@@ -1,13 +1,12 @@
 // The editor's screen, on which windows and the badge are dragged, or moved with the arrow keys.
-import ../rules/desktop { Desktop }
-import ../rules/drafting { Piece }
+import ../rules/drafting { Draft, Piece }
 import ../rules/flight { Flight }
 import ../rules/geometry { Point, Rect, screen_width }
 import ../state/draft
 import ./guide { Guide }
 import ./screen { Logo, Scenery, Screen }
 
-type Grip = body(Piece) | handle(Int)
+type Grip = body(Piece) | handle(id: Int)
 
 // The draft doesn't change until the pointer is let go, so an interrupted drag leaves no trace.
 data Drag {
@@ -15,28 +14,29 @@ data Drag {
   pointer: Int,
   from_x: F64,
   from_y: F64,
-  revision: Int,
+  change_count: Int,
   offset: Point = Point { x: 0, y: 0 },
 }
 
-fn apply(edit desktop: Desktop, grip: Grip, offset: Point) {
+fn apply(edit changed: Draft, grip: Grip, offset: Point) {
   match grip {
-    :body(piece) => drafting.move(edit desktop, piece, offset.x, offset.y)
-    :handle(index) => drafting.resize(edit desktop, index, offset.x, offset.y)
+    :body(piece) => changed.move(piece, offset.x, offset.y)
+    :handle(id) => changed.resize(id, offset.x, offset.y)
   }
 }
 
-fn Drag.outcome(self, take desktop: Desktop) -> Desktop {
-  apply(edit desktop, @grip, @offset)
-  desktop
+fn Drag.outcome(self, take changed: Draft) -> Draft {
+  apply(edit changed, @grip, @offset)
+  changed
 }
 
 pub view DrawingBoard() {
   var grabbed: Drag? = none
 
   // A drag ends as soon as a key, or another tab, changes the draft.
-  live drag = if @grabbed?.revision == draft.revision { @grabbed } else { none }
-  live shown = @drag?.outcome(draft.desktop) else draft.desktop
+  live drag = if @grabbed?.change_count == draft.change_count { @grabbed } else { none }
+  live shown = @drag?.outcome(draft.current) else draft.current
+  live desktop = @shown.desktop()
 
   fn grab(grip: Grip, event: PointerEvent) {
     if event.button != 0 or @drag is not none { return }
@@ -45,7 +45,7 @@ pub view DrawingBoard() {
       pointer: event.id,
       from_x: event.client_x,
       from_y: event.client_y,
-      revision: draft.revision,
+      change_count: draft.change_count,
     }
 
     if grip is :body(piece) { draft.select(piece) }
@@ -79,17 +79,17 @@ pub view DrawingBoard() {
     style.touch-action="none"
   >
     <g class="picture">
-      <Scenery windows={@shown.windows}/>
-      if Flight.start(@shown) is some(flight) { <Guide flight={flight}/> }
+      <Scenery windows={@desktop.windows}/>
+      if Flight.start(@desktop) is some(flight) { <Guide flight={flight}/> }
       <Logo badge={@shown.start} dye={:cyan}/>
     </g>
     // The focus stays with its window, and passes to the screen when that's closed.
-    for i, window in @shown.windows key draft.window_ids[i] {
+    for i, it in @shown.windows {
       <Outline
-        piece={:window(i)}
-        rect={window.frame}
-        label="{window.app.title}, window {i + 1}"
-        on.pointerdown={grab(:body(:window(i)), event)}
+        piece={:window(it.id)}
+        rect={it.window.frame}
+        label="{it.window.app.title}, window {i + 1}"
+        on.pointerdown={grab(:body(:window(it.id)), event)}
       />
     }
     <Outline
@@ -98,17 +98,17 @@ pub view DrawingBoard() {
       label="The badge"
       on.pointerdown={grab(:body(:badge), event)}
     />
-    if draft.selected is some(:window(index)) and @shown.windows.get(index) is some(window) {
+    if draft.selected is some(:window(id)) and @shown.index_of(id) is some(index) {
       // It takes the focus when it's pressed, as a piece does, so that the keys go on working.
       <circle
         class="handle"
-        cx={window.frame.right}
-        cy={window.frame.bottom}
+        cx={@desktop.windows[index].frame.right}
+        cy={@desktop.windows[index].frame.bottom}
         r="1.3"
         tabindex="-1"
         role="button"
         aria-label="Resize window {index + 1}"
-        on.pointerdown={grab(:handle(index), event)}
+        on.pointerdown={grab(:handle(id), event)}
         on.pointermove={}
       />
     }
@@ -150,6 +150,6 @@ fn nudge(event: KeyEvent) {
   }
 
   event.prevent_default()
-  grip: Grip = if event.shift and piece is :window(index) { :handle(index) } else { :body(piece) }
+  grip: Grip = if event.shift and piece is :window(id) { :handle(id) } else { :body(piece) }
   draft.change(it => apply(edit it, grip, offset))
 }

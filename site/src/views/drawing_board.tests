@@ -5,7 +5,7 @@ import ../helpers {
   add_window, badge_center, badge_size, frame_of, number_in, open_muted, saved_draft, selected,
   store_draft,
 }
-import ../rules/desktop { App }
+import ../rules/desktop { App, Desktop }
 
 with test_tabs
 

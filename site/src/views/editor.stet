@@ -2,7 +2,6 @@
 import icons { Icon }
 import widgets/menus
 import ../rules/desktop { App, max_name_length, max_windows }
-import ../rules/drafting
 import ../state/draft
 import ../state/play
 import ./drawing_board { DrawingBoard }
@@ -62,7 +61,7 @@ view Tools() {
     >
       <Icon name={icons.x}/>"Close window"
     </button>
-    <button class="key" on.click={draft.change(it => drafting.turn_badge(edit it))}>
+    <button class="key" on.click={draft.change(it => it.turn_badge())}>
       <Icon name={icons.rotate_cw}/>"Turn badge"
     </button>
     <button

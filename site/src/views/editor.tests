@@ -1,5 +1,6 @@
 // The editor's buttons, and what it says about a draft.
 import test_tabs { css }
+import ../rules/drafting { Draft }
 import ../helpers { add_window, menu_item, open_muted, saved_draft, selected, store_draft }
 
 with test_tabs
@@ -41,9 +42,9 @@ test "new windows fill the free places and then the middle, until there are sixt
 test "Add window selects nothing if another tab has just filled the desktop" {
   tab = open_muted("/#make")
   tab.click("Add window")
-  var full = drafting.first_draft()
-  for _ in 0..14 { drafting.add(edit full, :files) }
-  store_draft(tab, full)
+  var full = Draft(drafting.first_draft())
+  for _ in 0..14 { _ = full.add(:files) }
+  store_draft(tab, full.desktop())
   tab.click(menu_item("Music"))
-  expect saved_draft(tab) == full and tab.is_disabled("Close window")
+  expect saved_draft(tab) == full.desktop() and tab.is_disabled("Close window")
 }
