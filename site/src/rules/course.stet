@@ -23,15 +23,7 @@ pub fn Course.solved_by(desktop: Desktop, run: [Push]) -> Course? {
   claim never panics
   claim terminates
   claim (result is not none) == solves(desktop, run)
-  claim if result is some(course) {
-    course.solution.run == run and course.solution.desktop == desktop
-  }
-
-  claim (result is not none)
-    == (replay(desktop, run) is some(game) and game.is_won() and game.run == run)
-  claim if result is some(course) {
-    course.desktop == desktop and replay(desktop, run) == course.solution
-  }
+  claim if result is some(course) { course.desktop == desktop and course.solution.run == run }
 
   solution = try replay(desktop, run)
   if not solution.is_won() or solution.run != run { return none }

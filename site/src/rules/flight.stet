@@ -29,23 +29,25 @@ pub fn Flight.tick(edit self, push: Push) -> Contact {
   // It moves exactly one step across and one up or down, whatever the player does.
   claim @badge.x == old @badge.x + old @badge.heading.dx
   claim @badge.y == old @badge.y + old @badge.heading.dy
+
+  // This adds that no heading is a step of any other size.
   claim (@badge.x - old @badge.x).abs() == 1 and (@badge.y - old @badge.y).abs() == 1
 
-  // It stretches only as it's asked to, and does so whenever it has room to go on in that shape.
+  // The rule for a stretch: the badge takes the notch that's asked for, even against a wall or on
+  // the tick of a bounce. Only a shape that's out of range, in a wall or wedged is refused.
   spec wanted_shape = (old @badge).stepped().stretched(push)
-  claim @badge.stretch == old @badge.stretch or @badge.stretch == old @badge.stretch + push.change
-  claim if wanted_shape is some(wanted) {
-    if is_clear(wanted.sweep(), old @windows) { @badge == wanted }
-  }
-
-  // It does so against a wall too, and on the tick of a bounce. Only a shape that would be in a
-  // wall, or wedged, is refused.
   claim @badge.stretch
     == if wanted_shape is some(wanted) and can_leave(wanted, old @windows) {
       wanted.stretch
     } else {
       old @badge.stretch
     }
+
+  // The next two don't go by `can_leave`, so they'd catch a slip there that refused too much.
+  // With room to go straight on in the new shape, the badge does just that.
+  claim if wanted_shape is some(wanted) {
+    if is_clear(wanted.sweep(), old @windows) { @badge == wanted }
+  }
 
   // Away from the windows, a notch is never lost if the new shape is on the screen.
   claim if wanted_shape is some(wanted) and is_away_from(old @windows, wanted) {

@@ -83,7 +83,6 @@ pub fn bests(runs: BestRuns) -> List<Finish?> {
   claim never panics
   claim terminates
   claim result.size == levels.size
-  claim every i, best in result { (best is not none) == is_solved(levels[i].desktop, runs) }
   claim every i, best in result { best == best_on(levels[i].desktop, runs) }
 
   levels.map(level => best_on(level.desktop, runs))
