@@ -35,14 +35,14 @@ pub proof fn every_win_is_a_course(game: Game) {
   claim (Course.solved_by(game.desktop, game.run) is not none) == game.is_won()
 }
 
-// Whether the two have the same desktop and the same run, whatever they're named.
-pub fn Course.is_same_as(self, other: Course) -> Bool {
-  @desktop.is_same_as(other.desktop) and @solution.run == other.solution.run
+// The runs have to be the same too.
+pub fn Course.equals_ignoring_name_and_order(self, other: Course) -> Bool {
+  @desktop.equals_ignoring_name_and_order(other.desktop) and @solution.run == other.solution.run
 }
 
 // Whether the two would be one course under Screens.
-pub fn Course.is_copy_of(self, other: Course) -> Bool {
-  @desktop.name == other.desktop.name and @is_same_as(other)
+pub fn Course.equals_ignoring_order(self, other: Course) -> Bool {
+  @desktop.name == other.desktop.name and @equals_ignoring_name_and_order(other)
 }
 
 // A recorded run is usually close to perfect, so par allows half as many bounces again, and two

@@ -28,8 +28,8 @@ pub type Windows = List<AppWindow> where it.size <= max_windows
 pub data Desktop { name: Text, start: Badge, windows: Windows }
 pub Desktop is Json
 
-// The name makes no difference, and nor does the order in which the windows were added.
-pub fn Desktop.is_same_as(self, other: Desktop) -> Bool {
+// The order, here and in the like names on Course and Stage, is that of the windows.
+pub fn Desktop.equals_ignoring_name_and_order(self, other: Desktop) -> Bool {
   claim result == (@start == other.start and is_permutation(@windows, other.windows))
 
   @start == other.start

@@ -42,15 +42,18 @@ pub fn first_draft() -> Desktop {
 // Whether nothing of the player's would be lost with this draft, since it's untouched or is kept,
 // and so is any remembered run that solves it.
 pub fn is_spare(draft: Desktop, remembered: Course?, kept: [Course]) -> Bool {
-  claim if result and remembered is some(solved) and solved.desktop.is_same_as(draft) {
+  claim if result
+      and remembered is some(solved)
+      and solved.desktop.equals_ignoring_name_and_order(draft) {
     any course in kept {
-      course.desktop.is_same_as(solved.desktop) and course.solution.run == solved.solution.run
+      course.desktop.equals_ignoring_name_and_order(solved.desktop)
+        and course.solution.run == solved.solution.run
     }
   }
 
   if remembered is some(solved)
-      and solved.desktop.is_same_as(draft)
-      and not kept.any(course => course.is_same_as(solved)) {
+      and solved.desktop.equals_ignoring_name_and_order(draft)
+      and not kept.any(course => course.equals_ignoring_name_and_order(solved)) {
     return false
   }
 

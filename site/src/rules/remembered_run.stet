@@ -23,7 +23,7 @@ pub fn read(saved: SavedRun?) -> Course? {
 // The run to remember once this corner has been hit.
 pub fn after_corner(remembered: Course?, corner: Course) -> Course {
   if remembered is some(earlier)
-      and earlier.desktop.is_same_as(corner.desktop)
+      and earlier.desktop.equals_ignoring_name_and_order(corner.desktop)
       and earlier.solution.bounces <= corner.solution.bounces {
     earlier
   } else {
@@ -38,7 +38,7 @@ pub fn record(edit saved: SavedRun?, attempt: Attempt) {
       and attempt.game.is_won()
       and not attempt.is_watching() {
     if read(old saved) is some(earlier)
-        and earlier.desktop.is_same_as(desktop)
+        and earlier.desktop.equals_ignoring_name_and_order(desktop)
         and earlier.solution.bounces <= attempt.game.bounces {
       read(saved) == earlier
     } else {
@@ -51,7 +51,7 @@ pub fn record(edit saved: SavedRun?, attempt: Attempt) {
   // A run is never just forgotten, and never gives way to a worse one on the same desktop.
   claim if read(old saved) is some(earlier) {
     read(saved) is some(now)
-      and (not earlier.desktop.is_same_as(now.desktop)
+      and (not earlier.desktop.equals_ignoring_name_and_order(now.desktop)
         or now.solution.bounces <= earlier.solution.bounces)
   }
 
@@ -62,7 +62,8 @@ pub fn record(edit saved: SavedRun?, attempt: Attempt) {
 
 // The draft as a course, under its own name, if it's the desktop that the remembered run solved.
 pub fn course_for(draft: Desktop, remembered: Course?) -> Course? {
-  claim (result is not none) == (remembered is some(solved) and solved.desktop.is_same_as(draft))
+  claim (result is not none)
+    == (remembered is some(solved) and solved.desktop.equals_ignoring_name_and_order(draft))
   claim if result is some(course) {
     course.desktop == draft
       and solves(draft, course.solution.run)
@@ -70,7 +71,7 @@ pub fn course_for(draft: Desktop, remembered: Course?) -> Course? {
   }
 
   solved = try remembered
-  if not solved.desktop.is_same_as(draft) { return none }
+  if not solved.desktop.equals_ignoring_name_and_order(draft) { return none }
   proof solves_the_same(solved.desktop, draft, solved.solution.run)
   Course.solved_by(draft, solved.solution.run)
 }

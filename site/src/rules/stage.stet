@@ -23,10 +23,14 @@ pub fn Stage.desktop(self) -> Desktop {
   }
 }
 
-pub fn Stage.has_same_patch_as(self, other: Stage) -> Bool {
+// Whether this is that very course, down to its name and the order of its windows.
+pub fn Stage.is_exactly(self, course: Course) -> Bool { self == :custom(course) }
+
+// Whether one patch under Screens stands for both. A trial has none.
+pub fn Stage.has_same_patch_ignoring_order(self, other: Stage) -> Bool {
   match (self, other) {
     (:level(a), :level(b)) => a.index == b.index
-    (:custom(a), :custom(b)) => a.is_copy_of(b)
+    (:custom(a), :custom(b)) => a.equals_ignoring_order(b)
     else => false
   }
 }

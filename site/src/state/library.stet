@@ -28,7 +28,7 @@ pub fn record(attempt: Attempt) {
   }
 }
 
-pub fn has(course: Course) -> Bool { @courses.any(kept => kept.is_copy_of(course)) }
+pub fn has(course: Course) -> Bool { @courses.any(kept => kept.equals_ignoring_order(course)) }
 
 pub fn keep(course: Course) {
   // Under any other name, it couldn't be read back.

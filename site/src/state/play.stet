@@ -41,7 +41,7 @@ pub fn open(to_play: Stage) {
 
 // The patch of the game that's under way leads back to it.
 pub fn open_patch(patch: Stage) {
-  if @is_under_way and @stage.has_same_patch_as(patch) { show() } else { open(patch) }
+  if @is_under_way and @stage.has_same_patch_ignoring_order(patch) { show() } else { open(patch) }
 }
 
 fn show() {
@@ -51,7 +51,7 @@ fn show() {
 
 // A link needs no bookmark, since its course is in the address.
 pub fn open_linked(linked: Course) {
-  if @stage == :custom(linked) { return }
+  if @stage.is_exactly(linked) { return }
   begin(Attempt(:custom(linked)))
   reloading.unmark()
 }

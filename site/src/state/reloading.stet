@@ -49,7 +49,7 @@ fn find_opening() -> Opening {
 
 fn suits_address(stage: Stage) -> Bool {
   code = place.linked_course else return true
-  course_text.read(code) is some(linked) and stage == :custom(linked)
+  course_text.read(code) is some(linked) and stage.is_exactly(linked)
 }
 
 // A bookmark that the page didn't come back to is out of date.

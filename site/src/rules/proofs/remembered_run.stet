@@ -25,7 +25,7 @@ proof fn stay_alike(a: Flight, b: Flight, run: [Push]) {
 }
 
 proof fn hits_the_same(a: Desktop, b: Desktop, run: [Push]) {
-  require a.is_same_as(b)
+  require a.equals_ignoring_name_and_order(b)
   claim hits_corner(a, run) == hits_corner(b, run)
 
   if Flight.start(a) is some(from_a) and Flight.start(b) is some(from_b) {
@@ -35,7 +35,7 @@ proof fn hits_the_same(a: Desktop, b: Desktop, run: [Push]) {
 
 // Neither a desktop's name nor the order of its windows has any bearing on what solves it.
 proof fn solves_the_same(a: Desktop, b: Desktop, run: [Push]) {
-  require a.is_same_as(b) and solves(a, run)
+  require a.equals_ignoring_name_and_order(b) and solves(a, run)
   claim solves(b, run)
 
   hits_the_same(a, b, run)
