@@ -5,13 +5,13 @@ import ../rules/controls { Controls }
 import ../rules/course { Course }
 import ../rules/inventor
 import ../rules/pacer { Pacer }
-import ../rules/sparks { sparks_of }
+import ../rules/spark { sparks_of }
 import ../rules/stage { Stage }
-import ./effects
 import ./library
 import ./place
 import ./reloading
 import ./sound
+import ./sparks
 
 pub type Phase = ready | running | paused | over
 
@@ -78,7 +78,7 @@ fn begin(fresh: Attempt) {
 // The badge has been put somewhere, so nothing from where it was carries on.
 fn stand_still(waiting: Phase) {
   @phase = waiting
-  effects.clear()
+  sparks.clear()
   @controls = Controls()
   @pacer = Pacer()
 }
@@ -152,7 +152,7 @@ fn tick() {
   // Presses wait in the controls until the aim's notches have been asked for.
   match @attempt.tick(if @attempt.notches == 0 { @controls.next_push() } else { :rest }) {
     :nothing => {}
-    :bounce => for spark in sparks_of(@game, windows) { effects.show(spark) }
+    :bounce => for spark in sparks_of(@game, windows) { sparks.show(spark) }
     :corner(_) => sound.fanfare()
   }
 }

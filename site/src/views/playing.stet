@@ -2,12 +2,12 @@
 import ../rules/dye { Dye }
 import ../state/play
 import ./ending { Ending }
-import ./fading { Fading }
 import ./guide { Guide }
 import ./monitor { Marquee, Monitor }
 import ./pads { Pads }
 import ./rewinding { Rewinding }
 import ./screen { Logo, Scenery, Screen }
+import ./sparks { Sparks }
 import ./threads { Weave }
 import ./transport { Transport }
 
@@ -42,7 +42,7 @@ pub view Playing() {
           dye={Dye.after(play.game.bounces)}
           progress={play.pacer.progress}
         />
-        <Fading/>
+        <Sparks/>
       </Screen>
       if play.phase == :over { <Ending/> }
       view chin() {

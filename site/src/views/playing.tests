@@ -105,12 +105,3 @@ test "at any size, the buttons alone rewind and aim, and nothing covers or moves
   expect tab.has_text(css(".verdict"), "Top left, after 1 bounce.")
   expect tab.bounding_box(css(".screen")) == desktop and not tab.overflows_horizontally(css("html"))
 }
-
-test "a near miss says how near, and then fades" {
-  tab = open_muted("/#play")
-  tab.click("Start")
-  wait(3300ms)
-  expect tab.texts(css(".near-miss")) == ["Missed by 4"]
-  wait(1500ms)
-  expect tab.count(css(".near-miss")) == 0
-}

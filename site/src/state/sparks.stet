@@ -1,10 +1,10 @@
 // The sparks that are fading on the screen.
-import ../rules/sparks { Spark }
+import ../rules/spark { Spark }
 import ./sound
 
-pub data Effect { key id: Int, spark: Spark }
+pub data ShownSpark { key id: Int, spark: Spark }
 
-pub var effects: List<Effect> = []
+pub var shown: List<ShownSpark> = []
 var next_id = 0
 
 pub action show(spark: Spark) {
@@ -12,7 +12,7 @@ pub action show(spark: Spark) {
 
   id = @next_id
   @next_id += 1
-  @effects.push(Effect { id, spark })
+  @shown.push(ShownSpark { id, spark })
   match spark {
     :ripple(_, dye) => sound.bounce(dye)
     :closed(_) => sound.pop()
@@ -20,7 +20,7 @@ pub action show(spark: Spark) {
   }
 
   await sleep(1200ms)
-  @effects.retain(effect => effect.id != id)
+  @shown.retain(it => it.id != id)
 }
 
-pub fn clear() { @effects = [] }
+pub fn clear() { @shown = [] }

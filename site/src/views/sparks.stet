@@ -1,11 +1,11 @@
 // Draws the sparks. Each one fades by a CSS animation.
 import ../rules/geometry { Corner }
-import ../state/effects
+import ../state/sparks
 import ./window_art { WindowArt }
 
-pub view Fading() {
-  for effect in effects.effects {
-    match effect.spark {
+pub view Sparks() {
+  for it in sparks.shown {
+    match it.spark {
       :ripple(rect, dye) => <rect
         class="ripple"
         x={rect.left}

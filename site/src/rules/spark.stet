@@ -1,4 +1,4 @@
-// The passing effects that a bounce sets off.
+// A spark is what a bounce shows for a moment: its ripple, a pop-up that closed, or a near miss.
 import ./desktop { AppWindow, is_open }
 import ./dye { Dye }
 import ./game { Game }
