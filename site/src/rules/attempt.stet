@@ -108,6 +108,9 @@ pub fn Attempt.tick(edit self, push: Push) -> Contact {
   claim if @is_watching() and @game.is_over() { @game.is_won() }
 
   if @game.is_over() { return :nothing }
+
+  // Playing a tick is resuming, whether or not the caller said so. It leaves nothing to go forward
+  // to, and makes the game assisted if there's an aim.
   @resume()
   notch = aim.push_after(@notches, 0)
   asked = if @demo is some(run) {

@@ -5,7 +5,7 @@ import ./course { Course }
 import ./desktop {
   App, AppWindow, Desktop, is_clear, is_fit_name, is_open, max_windows, min_window_side, window,
 }
-import ./geometry { Corner, Rect, screen_height, screen_width }
+import ./geometry { Corner, Point, Rect, screen_height, screen_width }
 
 // A window's place in the list changes when an earlier one is closed, but its id doesn't.
 pub data DraftWindow { key id: Int, window: AppWindow }
@@ -169,17 +169,29 @@ pub fn Draft.add(edit self, app: App) -> Piece? {
   :window(id)
 }
 
-// The window goes in the first free place, or in the middle if there's none.
-fn new_window(draft: Desktop, app: App) -> AppWindow {
-  var added = window(app, 38, 24, 20, 12)
-  for place in reverse 0..12 {
-    other = window(app, 4 + place % 4 * 22, 6 + place / 4 * 18, 20, 12)
-    if is_clear(other.frame, draft.windows) and not other.frame.overlaps(draft.start.sweep()) {
-      added = other
-    }
-  }
+const new_width = 20
+const new_height = 12
 
-  added
+// The top left corners that are tried for a new window, row by row from the top.
+const new_places: List<Point> = [6, 24, 42].flat_map(y => [4, 26, 48, 70].map(x => Point { x, y }))
+
+const middle_place = Point {
+  x: (screen_width - new_width) / 2,
+  y: (screen_height - new_height) / 2,
+}
+
+fn new_window_at(place: Point, app: App) -> AppWindow {
+  window(app, place.x, place.y, new_width, new_height)
+}
+
+// It goes in the first place that's free of the windows and the badge, or else in the middle.
+fn new_window(draft: Desktop, app: App) -> AppWindow {
+  free_place = new_places.first_where(place => {
+    frame = new_window_at(place, app).frame
+    is_clear(frame, draft.windows) and not frame.overlaps(draft.start.sweep())
+  })
+
+  new_window_at(free_place else middle_place, app)
 }
 
 pub fn Draft.close(edit self, id: Int) {

@@ -1,6 +1,7 @@
 // The keys that stretch the badge. They go by their place on the keyboard, so that WASD works with
 // any layout.
 import ../rules/badge { Push }
+import ./pause_button
 import ./place
 import ./play
 
@@ -19,9 +20,7 @@ pub fn key_down(event: KeyEvent) -> Bool {
   // A key that's still down from the last game doesn't start the next one.
   if event.repeat { return true }
   play.press(event.code, push)
-
-  // Space then pauses, whichever button was clicked last.
-  Window.focus("go")
+  pause_button.focus()
   true
 }
 

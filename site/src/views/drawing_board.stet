@@ -99,7 +99,8 @@ pub view DrawingBoard() {
       on.pointerdown={grab(:body(:badge), event)}
     />
     if draft.selected is some(:window(id)) and @shown.index_of(id) is some(index) {
-      // It takes the focus when it's pressed, as a piece does, so that the keys go on working.
+      // It takes the focus when it's pressed, as a piece does, so that the keys go on working. Its
+      // empty `on.pointermove` is there for the same reason as Outline's.
       <circle
         class="handle"
         cx={@desktop.windows[index].frame.right}
@@ -119,7 +120,9 @@ fn to_steps(pixels: F64, screen_pixels: F64) -> Int {
   (pixels * F64(screen_width) / screen_pixels).round().to_int_clamped(-screen_width, screen_width)
 }
 
-// The part of a piece that takes the pointer and the focus.
+// The part of a piece that takes the pointer and the focus. An element that has both
+// `on.pointerdown` and `on.pointermove` keeps hold of the pointer until it's let go. So the empty
+// handler lets a drag go on past the screen's edge, with its moves still bubbling up to the screen.
 view Outline(piece: Piece, rect: Rect, label: Str, ...rect) {
   <rect
     class="piece"

@@ -1,5 +1,6 @@
 // The two buttons that go back to a bounce, and forward again.
 import icons { Icon }
+import ../state/pause_button
 import ../state/play
 
 pub view Rewinding() {
@@ -30,5 +31,5 @@ pub view Rewinding() {
 // Space resumes after a click. A click that has no count came from a keyboard or a screen reader,
 // which stays on the button for as long as that can be pressed again.
 fn pass_focus(click_count: Int, is_still_enabled: Bool) {
-  if play.phase == :paused and (click_count > 0 or not is_still_enabled) { Window.focus("go") }
+  if play.phase == :paused and (click_count > 0 or not is_still_enabled) { pause_button.focus() }
 }

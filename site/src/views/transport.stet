@@ -2,6 +2,7 @@
 import icons { Icon }
 import ../rules/course { Course }
 import ../state/draft
+import ../state/pause_button
 import ../state/place
 import ../state/play
 import ./cloth
@@ -27,7 +28,7 @@ view DuringPlay() {
       class="key"
       on.click={
         play.watch()
-        Window.focus("go")
+        pause_button.focus()
       }
     >
       <Icon name={icons.eye}/>"Show me"
@@ -37,13 +38,13 @@ view DuringPlay() {
     class="key"
     on.click={
       play.restart()
-      Window.focus("go")
+      pause_button.focus()
     }
   >
     <Icon name={icons.rotate_ccw}/>
     if play.is_watching { "My turn" } else { "Restart" }
   </button>
-  <button class="key go" id="go" autofocus on.click={play.toggle()}>
+  <button class="key go" id={pause_button.id} autofocus on.click={play.toggle()}>
     <Icon name={if play.phase == :running { icons.pause } else { icons.play }}/>
     match play.phase {
       :running => "Pause"
