@@ -1,6 +1,8 @@
 // Undo and Redo, and replacing the draft with a copy of a course.
 import test_tabs { BrowserTab, css }
-import ../helpers { add_window, badge_center, keep_slope, open_muted, saved_draft, selected, store_library }
+import ../helpers {
+  add_window, badge_center, keep_slope, open_muted, saved_draft, selected, store_library,
+}
 
 with test_tabs
 

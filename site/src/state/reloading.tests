@@ -1,7 +1,10 @@
 // What a reload comes back to: the game that was under way, or else its desktop.
 import test_tabs { BrowserTab, becomes_true, css, role, wait }
 import ../rules/catalog { levels }
-import ../helpers { badge_center, badge_size, bounces, copied_link, game_shown, gift, heading, make_slope, move_badge, open_muted, outlines, play_until, store_library, threads, win_first_screen }
+import ../helpers {
+  badge_center, badge_size, bounces, copied_link, game_shown, gift, heading, make_slope, move_badge,
+  open_muted, outlines, play_until, store_library, threads, win_first_screen,
+}
 
 with test_tabs
 

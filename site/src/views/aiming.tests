@@ -1,6 +1,9 @@
 // Aiming while the game is paused.
 import test_tabs { BrowserTab, becomes_true, css, wait }
-import ../helpers { badge_center, badge_size, bounces, copied_link, gauge, make_slope, open_muted, outlines, play_until, start_and_rewind, threads }
+import ../helpers {
+  badge_center, badge_size, bounces, copied_link, gauge, make_slope, open_muted, outlines,
+  play_until, start_and_rewind, threads,
+}
 
 with test_tabs
 

@@ -1,7 +1,10 @@
 // Choosing pieces, and moving them by drags and arrows, even while the draft changes underneath.
 import random
 import test_tabs { BrowserTab, css }
-import ../helpers { add_window, badge_center, badge_size, frame_of, number_in, open_muted, saved_draft, selected, store_draft }
+import ../helpers {
+  add_window, badge_center, badge_size, frame_of, number_in, open_muted, saved_draft, selected,
+  store_draft,
+}
 import ../rules/desktop { App, Desktop }
 
 with test_tabs

@@ -1,6 +1,9 @@
 import test_tabs { BrowserTab, becomes_true, css, wait }
 import ../rules/catalog { levels }
-import ../helpers { badge_center, bounces, game_shown, gauge, heading, keep_slope, open_muted, play_until, store_library, win_first_screen }
+import ../helpers {
+  badge_center, bounces, game_shown, gauge, heading, keep_slope, open_muted, play_until,
+  store_library, win_first_screen,
+}
 
 with test_tabs
 

@@ -1,7 +1,10 @@
 // Solving a draft, and keeping it then or later.
 import random
 import test_tabs { BrowserTab, css, wait }
-import ../helpers { add_window, badge_center, copied_link, make_slope, move_badge, number_in, open_muted, win_in_none, win_in_three }
+import ../helpers {
+  add_window, badge_center, copied_link, make_slope, move_badge, number_in, open_muted, win_in_none,
+  win_in_three,
+}
 
 with test_tabs
 
